@@ -1,0 +1,12 @@
+# Notes
+
+## Open questions
+- **How many marks may be open at once?** The spec allows "a little bookkeeping" and gives no number. Telling a stale mark from a good one takes a record for each open mark, so the game chooses how many when it makes the arena (`max_marks`, 64 at each end by default), and a mark beyond that is refused. The other choice was a table that grows during the race.
+
+## Rules that must always hold
+1. No two live pieces share a byte, and every piece lies inside the block.
+2. A piece has the size that I asked for, and starts at a multiple of my alignment, counted from the block's start.
+3. Rewinding releases everything that I took from that end since the mark. It leaves the other end, and everything older than the mark, as it was.
+4. A request that fits is granted. One that doesn't, however absurd, is refused and changes nothing.
+5. A stale mark or a released piece can't be used to damage live pieces.
+6. Allocating and rewinding take constant time, and no memory beyond what the arena got when it was made.
