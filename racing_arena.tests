@@ -1,0 +1,68 @@
+test "the track stacks up from the start, and scratch down from the end" {
+  var arena = Arena(100)
+  expect arena.allocate(:track, 10).offset == 0
+  expect arena.allocate(:track, 5).offset == 10
+  expect arena.allocate(:scratch, 10).offset == 90
+  expect arena.allocate(:scratch, 5).offset == 85
+  expect arena.used(:track) == 15 and arena.used(:scratch) == 15
+  expect arena.available() == 70 and arena.capacity() == 100
+}
+
+test "both ends align from the block's start, even if its size is odd" {
+  var arena = Arena(101)
+  _ = arena.allocate(:track, 1)
+  expect arena.allocate(:track, 4, alignment: 16).offset == 16
+  expect arena.allocate(:scratch, 4, alignment: 16).offset == 96
+  expect arena.used(:track) == 20 and arena.used(:scratch) == 5
+}
+
+test "an alignment needn't be a power of two" {
+  var arena = Arena(100)
+  _ = arena.allocate(:track, 1)
+  expect arena.allocate(:track, 12, alignment: 12).offset == 12
+  expect arena.allocate(:scratch, 12, alignment: 12).offset == 84
+}
+
+test "either end can take the last byte, and then only an empty piece fits" {
+  var arena = Arena(10)
+  _ = arena.allocate(:track, 3)
+  _ = arena.allocate(:scratch, 3)
+  expect arena.allocate(each(End.all), 4).offset == 3
+  end = each(End.all)
+  expect arena.allocate(end, 1) fails :no_room
+  expect arena.allocate(end, 0).size == 0
+}
+
+test "a piece is refused if only its padding doesn't fit" {
+  var arena = Arena(16)
+  _ = arena.allocate(:track, 1)
+  expect arena.allocate(each(End.all), 9, alignment: 8) fails :no_room
+  expect arena.available() == 15
+}
+
+test "an absurd request is refused, and changes nothing" {
+  most = Int.max_value()
+  least = Int.min_value()
+  var arena = Arena(100)
+  _ = arena.allocate(:track, 3)
+  _ = arena.allocate(:scratch, 5)
+
+  end = each(End.all)
+  expect arena.allocate(end, each(93, 1 << 32, most - 2, most), each(1, 8, most)) fails :no_room
+  expect arena.allocate(end, each(0, 1), each(1 << 62, most)) fails :no_room
+  expect arena.allocate(end, each(-1, least)) fails :negative_size
+  expect arena.allocate(end, 1, each(0, least)) fails :alignment_below_one
+  expect arena.used(:track) == 3 and arena.used(:scratch) == 5
+}
+
+test "the block's start suits any alignment" {
+  var arena = Arena(100)
+  expect arena.allocate(each(End.all), 1, each(1 << 62, Int.max_value())).offset == 0
+}
+
+test "a block can be empty" {
+  var arena = Arena(0)
+  end = each(End.all)
+  expect arena.allocate(end, 0, alignment: 8).offset == 0
+  expect arena.allocate(end, 1) fails :no_room
+}
