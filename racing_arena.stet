@@ -7,10 +7,23 @@ must only panic explicitly
 
 pub type End = track | scratch
 
-// Some bytes of the block. The offset is counted from the block's start.
-pub type Piece { pub readonly end: End, pub readonly offset: Size, pub readonly size: Size }
+// Some bytes of the block. The offset is counted from the block's start. The depth and the serial
+// say which scope the piece was allocated in.
+pub type Piece {
+  pub readonly end: End,
+  pub readonly offset: Size,
+  pub readonly size: Size,
+  depth: u32,
+  serial: Size,
+}
 
 Piece is Equal
+
+// A point that one end can be rewound to. It names the scope that it opened, and holds no offset,
+// so even a misused mark can't move an end to the middle of a piece.
+pub type Mark { pub readonly end: End, depth: u32, serial: Size } where depth >= 1
+
+Mark is Equal
 
 // Why `allocate` refused a request.
 pub type Refusal = negative_size | alignment_below_one | no_room
@@ -25,19 +38,62 @@ Refusal is Shown {
   }
 }
 
-// The bookkeeping for one end. Its edge is the offset where its bytes meet the free ones.
-type Stack { edge: Size }
+// The end already has as many open marks as the arena was made for.
+pub data TooManyMarks { max_marks: u32 }
+
+TooManyMarks is Shown {
+  fn text(self) -> Text {
+    "this end already has {@max_marks} open marks, which is its max_marks"
+  }
+}
+
+// The end was already rewound to this mark, or to an older one.
+pub data StaleMark {}
+
+StaleMark is Shown {
+  fn text(self) -> Text { "the arena was already rewound to this mark or past it" }
+}
+
+// A mark opens a scope, and a rewind closes it along with those inside it. An end never uses a
+// serial twice, which tells a closed scope from a later one at the same depth.
+type Scope { serial: Size, edge_at_start: Size }
+
+// The bookkeeping for one end. Its edge is the offset where its bytes meet the free ones. The open
+// scopes are `scopes[..=depth]`, and the first of them has no mark and never closes.
+type Stack { edge: Size, scopes: List<Scope>, depth: u32 = 0, last_serial: Size = 0 }
+  claim @depth < @scopes.size <= 1 << 32
+
+fn Stack.new(edge: Size, max_marks: u32) -> Stack {
+  Stack { edge, scopes: List.filled(Int(max_marks) + 1, Scope { serial: 0, edge_at_start: edge }) }
+}
+
+fn Stack.is_open(self, depth: u32, serial: Size) -> Bool {
+  depth <= @depth and @scopes[depth].serial == serial
+}
+
+// A piece that belongs to the innermost scope.
+fn Stack.piece(self, end: End, offset: Size, size: Size) -> Piece {
+  Piece { end, offset, size, depth: @depth, serial: @scopes[@depth].serial }
+}
 
 // An arena is unique so that passing it around can never copy the block.
 pub unique type Arena { block: List<u8>, track: Stack, scratch: Stack }
   claim @track.edge <= @scratch.edge <= @block.size
 
-// Makes an arena with a block of `capacity` bytes.
-pub fn Arena.new(capacity: Size) -> Arena {
+// Makes an arena with a block of `capacity` bytes, and room for `max_marks` open marks at each end.
+// This is all the memory that it will ever take.
+pub fn Arena.new(capacity: Size, max_marks: u32 = 64) -> Arena {
   Arena {
     block: List.filled(capacity, u8(0)),
-    track: Stack { edge: 0 },
-    scratch: Stack { edge: capacity },
+    track: Stack(0, max_marks),
+    scratch: Stack(capacity, max_marks),
+  }
+}
+
+fn Arena.stack(self, end: End) -> edit Stack {
+  match end {
+    :track => @track
+    :scratch => @scratch
   }
 }
 
@@ -72,16 +128,49 @@ pub inline fn Arena.allocate(edit self, end: End, size: Int, alignment: Int = 1)
       if padding > spare { fail :no_room }
       offset = @track.edge + padding
       @track.edge = offset + size
-      Piece { end, offset, size }
+      @track.piece(end, offset, size)
     }
     :scratch => {
       padding = distance_down(@scratch.edge - size, alignment)
       if padding > spare { fail :no_room }
       offset = @scratch.edge - size - padding
       @scratch.edge = offset
-      Piece { end, offset, size }
+      @scratch.piece(end, offset, size)
     }
   }
+}
+
+// Marks one end, so that `rewind` can release whatever is allocated there from now on. The mark
+// stays open until the end is rewound to it or to an older one.
+pub fn Arena.mark(edit self, end: End) -> Mark fails TooManyMarks {
+  edit stack = @stack(end)
+  if stack.depth == stack.scopes.size - 1 { fail TooManyMarks { max_marks: stack.depth } }
+
+  stack.depth += 1
+  stack.last_serial += 1
+  stack.scopes[stack.depth] = Scope { serial: stack.last_serial, edge_at_start: stack.edge }
+  Mark { end, depth: stack.depth, serial: stack.last_serial }
+}
+
+// Releases every piece that the mark's end has handed out since the mark. That uses up the mark,
+// and any later ones at its end. A stale mark is refused, and changes nothing.
+pub fn Arena.rewind(edit self, mark: Mark) fails StaleMark {
+  edit stack = @stack(mark.end)
+  if not stack.is_open(mark.depth, mark.serial) { fail StaleMark {} }
+
+  stack.edge = stack.scopes[mark.depth].edge_at_start
+  stack.depth = mark.depth - 1
+}
+
+// Whether a piece is still allocated. A released piece stays released when its bytes are reused.
+pub fn Arena.is_live(self, piece: Piece) -> Bool {
+  // Only another arena's piece can be in an open scope and yet outside its end's bytes.
+  is_inside = match piece.end {
+    :track => piece.offset + piece.size <= @track.edge
+    :scratch => @scratch.edge <= piece.offset and piece.offset + piece.size <= @block.size
+  }
+
+  is_inside and @stack(piece.end).is_open(piece.depth, piece.serial)
 }
 
 // How far it is from an offset down to a multiple of the alignment. The mask saves a division.

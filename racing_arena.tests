@@ -66,3 +66,74 @@ test "a block can be empty" {
   expect arena.allocate(end, 0, alignment: 8).offset == 0
   expect arena.allocate(end, 1) fails :no_room
 }
+
+test "a rewind releases what came after its mark, and nothing else" {
+  (end, other_end) = each((End.track, End.scratch), (End.scratch, End.track))
+  var arena = Arena(100)
+  older = arena.allocate(end, 3)
+  mark = arena.mark(end)
+  newer = arena.allocate(end, 8, alignment: 8)
+  opposite = arena.allocate(other_end, 7)
+
+  arena.rewind(mark)
+  expect arena.is_live(older) and arena.is_live(opposite) and not arena.is_live(newer)
+  expect arena.used(end) == 3 and arena.used(other_end) == 7
+}
+
+test "a released piece stays released when its bytes are handed out again" {
+  end = each(End.all)
+  var arena = Arena(100)
+  first_frame = arena.mark(end)
+  released = arena.allocate(end, 10)
+  arena.rewind(first_frame)
+
+  _ = arena.mark(end)
+  successor = arena.allocate(end, 10)
+  expect successor.offset == released.offset
+  expect arena.is_live(successor) and not arena.is_live(released)
+}
+
+test "a mark is stale once its end has been rewound to it or past it" {
+  end = each(End.all)
+  var arena = Arena(100)
+  outer = arena.mark(end)
+  _ = arena.allocate(end, 10)
+  inner = arena.mark(end)
+  arena.rewind(outer)
+  expect arena.rewind(each(inner, outer)) fails StaleMark {}
+
+  // The same depths and offsets are in use again, so only their serials give the old marks away.
+  _ = arena.mark(end)
+  _ = arena.allocate(end, 10)
+  _ = arena.mark(end)
+  piece = arena.allocate(end, 10)
+  expect arena.rewind(each(inner, outer)) fails StaleMark {}
+  expect arena.is_live(piece) and arena.used(end) == 20
+}
+
+test "two marks at the same offset are still nested" {
+  var arena = Arena(100)
+  outer = arena.mark(:scratch)
+  inner = arena.mark(:scratch)
+  arena.rewind(inner)
+  arena.rewind(outer)
+}
+
+test "max_marks limits the marks that are open at one end" {
+  var arena = Arena(100, max_marks: 2)
+  first = arena.mark(:track)
+  _ = arena.mark(:track)
+  expect arena.mark(:track) fails TooManyMarks { max_marks: 2 }
+  _ = arena.mark(:scratch)
+
+  arena.rewind(first)
+  _ = arena.mark(:track)
+  for _ in 0..1000 { arena.rewind(arena.mark(:track)) }
+}
+
+test "another arena's mark or piece can't reach past what this one has handed out" {
+  end = each(End.all)
+  var small = Arena(10, max_marks: 0), large = Arena(100)
+  expect not small.is_live(large.allocate(end, 5))
+  expect small.rewind(large.mark(end)) fails StaleMark {}
+}
