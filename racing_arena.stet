@@ -19,6 +19,9 @@ pub type Piece {
 
 Piece is Equal
 
+// Whether this piece ends before the other one starts.
+pub fn Piece.is_before(self, other: Piece) -> Bool { @offset + @size <= other.offset }
+
 // A point that one end can be rewound to. It names the scope that it opened, and holds no offset,
 // so even a misused mark can't move an end to the middle of a piece.
 pub type Mark { pub readonly end: End, depth: u32, serial: Size } where depth >= 1
@@ -52,6 +55,18 @@ pub data StaleMark {}
 
 StaleMark is Shown {
   fn text(self) -> Text { "the arena was already rewound to this mark or past it" }
+}
+
+// Why a piece's bytes weren't lent.
+pub type PieceError = released | lent_twice
+
+PieceError is Shown {
+  fn text(self) -> Text {
+    match self {
+      :released => "the piece was released by a rewind"
+      :lent_twice => "the same bytes can't be lent twice at once"
+    }
+  }
 }
 
 // A mark opens a scope, and a rewind closes it along with those inside it. An end never uses a
@@ -171,6 +186,34 @@ pub fn Arena.is_live(self, piece: Piece) -> Bool {
   }
 
   is_inside and @stack(piece.end).is_open(piece.depth, piece.serial)
+}
+
+// A live piece's bytes, which can be edited in place if the arena can be.
+pub fn Arena.bytes(self, piece: Piece) -> edit [u8] fails PieceError {
+  if not @is_live(piece) { fail :released }
+  @block[piece.offset..piece.offset + piece.size]
+}
+
+// Lends the bytes of two different live pieces at once, as when filling scratch from the track.
+pub fn Arena.edit_two<R: Any, E>(
+  edit self,
+  a: Piece,
+  b: Piece,
+  f: fn(edit [u8], edit [u8]) -> R fails E,
+) -> R fails PieceError | E {
+  if not (@is_live(a) and @is_live(b)) { fail PieceError.released }
+
+  if a.is_before(b) {
+    @block[a.offset..].edit_split(b.offset - a.offset, (edit front, edit back) => {
+      f(edit front[..a.size], edit back[..b.size])
+    })
+  } else if b.is_before(a) {
+    @block[b.offset..].edit_split(a.offset - b.offset, (edit front, edit back) => {
+      f(edit back[..a.size], edit front[..b.size])
+    })
+  } else {
+    fail PieceError.lent_twice
+  }
 }
 
 // How far it is from an offset down to a multiple of the alignment. The mask saves a division.

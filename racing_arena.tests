@@ -137,3 +137,48 @@ test "another arena's mark or piece can't reach past what this one has handed ou
   expect not small.is_live(large.allocate(end, 5))
   expect small.rewind(large.mark(end)) fails StaleMark {}
 }
+
+test "a piece's bytes are its own part of the block" {
+  var arena = Arena(8)
+  corner = arena.allocate(:track, 2)
+  spark = arena.allocate(:scratch, 3, alignment: 4)
+  arena.bytes(corner).store_be16(0, 0x0102)
+  arena.bytes(spark).fill(9)
+  expect arena.block == [1, 2, 0, 0, 9, 9, 9, 0]
+  expect arena.bytes(corner) == [1, 2] and arena.bytes(spark) == [9, 9, 9]
+}
+
+test "two pieces are lent in the order that they were named" {
+  var arena = Arena(16)
+  _ = arena.allocate(:track, 1)
+  source = arena.allocate(each(End.all), 2)
+  target = arena.allocate(each(End.all), 3)
+  arena.bytes(source).fill(7)
+
+  sizes = arena.edit_two(source, target, (edit source_bytes, edit target_bytes) => {
+    target_bytes[1..].copy_from(source_bytes)
+    (source_bytes.size, target_bytes.size)
+  })
+
+  expect sizes == (2, 3)
+  expect arena.bytes(source) == [7, 7] and arena.bytes(target) == [0, 7, 7]
+}
+
+test "a released piece gives no access to the piece that took its place" {
+  var arena = Arena(8)
+  kept = arena.allocate(:track, 4)
+  frame = arena.mark(:scratch)
+  released = arena.allocate(:scratch, 4)
+  arena.rewind(frame)
+  _ = arena.allocate(:scratch, 4)
+
+  expect arena.bytes(released) fails :released
+  expect arena.edit_two(kept, released, (edit _, edit _) => 0) fails :released
+  expect arena.edit_two(released, kept, (edit _, edit _) => 0) fails :released
+}
+
+test "one piece can't be lent twice" {
+  var arena = Arena(8)
+  piece = arena.allocate(:track, 4)
+  expect arena.edit_two(piece, piece, (edit _, edit _) => 0) fails :lent_twice
+}
