@@ -75,7 +75,13 @@ type Scope { serial: Size, edge_at_start: Size }
 
 // The bookkeeping for one end. Its edge is the offset where its bytes meet the free ones. The open
 // scopes are `scopes[..=depth]`, and the first of them has no mark and never closes.
-type Stack { edge: Size, scopes: List<Scope>, depth: u32 = 0, last_serial: Size = 0 }
+type Stack {
+  edge: Size,
+  scopes: List<Scope>,
+  depth: u32 = 0,
+  last_serial: Size = 0,
+  earlier_peak: Size = 0,
+}
   claim @depth < @scopes.size <= 1 << 32
 
 fn Stack.new(edge: Size, max_marks: u32) -> Stack {
@@ -91,8 +97,9 @@ fn Stack.piece(self, end: End, offset: Size, size: Size) -> Piece {
   Piece { end, offset, size, depth: @depth, serial: @scopes[@depth].serial }
 }
 
-// An arena is unique so that passing it around can never copy the block.
-pub unique type Arena { block: List<u8>, track: Stack, scratch: Stack }
+// An arena is unique so that passing it around can never copy the block. Usage only falls in
+// `rewind`, so that's where each `earlier_peak` is recorded, and allocating doesn't pay for it.
+pub unique type Arena { block: List<u8>, track: Stack, scratch: Stack, earlier_peak: Size = 0 }
   claim @track.edge <= @scratch.edge <= @block.size
 
 // Makes an arena with a block of `capacity` bytes, and room for `max_marks` open marks at each end.
@@ -124,6 +131,12 @@ pub fn Arena.used(self, end: End) -> Size {
     :scratch => @block.size - @scratch.edge
   }
 }
+
+// The most bytes that were ever in use at once, at both ends together.
+pub fn Arena.peak(self) -> Size { max(@earlier_peak, @capacity() - @available()) }
+
+// The most bytes that one end has ever held.
+pub fn Arena.peak_of(self, end: End) -> Size { max(@stack(end).earlier_peak, @used(end)) }
 
 // Hands out `size` bytes at a multiple of `alignment`, as close to the given end as they can be.
 // The bytes aren't cleared. A request that's refused changes nothing.
@@ -170,9 +183,12 @@ pub fn Arena.mark(edit self, end: End) -> Mark fails TooManyMarks {
 // Releases every piece that the mark's end has handed out since the mark. That uses up the mark,
 // and any later ones at its end. A stale mark is refused, and changes nothing.
 pub fn Arena.rewind(edit self, mark: Mark) fails StaleMark {
-  edit stack = @stack(mark.end)
-  if not stack.is_open(mark.depth, mark.serial) { fail StaleMark {} }
+  if not @stack(mark.end).is_open(mark.depth, mark.serial) { fail StaleMark {} }
 
+  @earlier_peak = @peak()
+  end_peak = @peak_of(mark.end)
+  edit stack = @stack(mark.end)
+  stack.earlier_peak = end_peak
   stack.edge = stack.scopes[mark.depth].edge_at_start
   stack.depth = mark.depth - 1
 }

@@ -182,3 +182,20 @@ test "one piece can't be lent twice" {
   piece = arena.allocate(:track, 4)
   expect arena.edit_two(piece, piece, (edit _, edit _) => 0) fails :lent_twice
 }
+
+test "the peak is the most that was in use at one time, with its padding" {
+  var arena = Arena(100)
+  frame = arena.mark(:scratch)
+  _ = arena.allocate(:track, 1)
+  _ = arena.allocate(:scratch, 30, alignment: 32)
+  expect arena.peak() == 37
+
+  arena.rewind(frame)
+  _ = arena.allocate(:track, 19)
+  expect arena.peak() == 37
+  expect arena.peak_of(:track) == 20 and arena.peak_of(:scratch) == 36
+
+  _ = arena.allocate(:track, 30)
+  expect arena.allocate(:track, 51) fails :no_room
+  expect arena.peak() == 50
+}
