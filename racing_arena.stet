@@ -5,6 +5,8 @@ pub module
 
 must only panic explicitly
 
+import cost
+
 pub type End = track | scratch
 
 // Some bytes of the block. The offset is counted from the block's start. The depth and the serial
@@ -102,9 +104,25 @@ fn Stack.piece(self, end: End, offset: Size, size: Size) -> Piece {
 pub unique type Arena { block: List<u8>, track: Stack, scratch: Stack, earlier_peak: Size = 0 }
   claim @track.edge <= @scratch.edge <= @block.size
 
+  // So a rewind only ever moves an edge back toward its own end of the block.
+  claim every depth in 0..=@track.depth {
+    @track.scopes[depth].edge_at_start <= @track.edge and every outer in 0..depth {
+      @track.scopes[outer].edge_at_start <= @track.scopes[depth].edge_at_start
+    }
+  }
+
+  claim every depth in 0..=@scratch.depth {
+    @scratch.edge <= @scratch.scopes[depth].edge_at_start <= @block.size
+      and every outer in 0..depth {
+        @scratch.scopes[outer].edge_at_start >= @scratch.scopes[depth].edge_at_start
+      }
+  }
+
 // Makes an arena with a block of `capacity` bytes, and room for `max_marks` open marks at each end.
 // This is all the memory that it will ever take.
 pub fn Arena.new(capacity: Size, max_marks: u32 = 64) -> Arena {
+  claim result.capacity() == capacity and result.available() == capacity
+
   Arena {
     block: List.filled(capacity, u8(0)),
     track: Stack(0, max_marks),
@@ -142,6 +160,24 @@ pub fn Arena.peak_of(self, end: End) -> Size { max(@stack(end).earlier_peak, @us
 // The bytes aren't cleared. A request that's refused changes nothing.
 pub inline fn Arena.allocate(edit self, end: End, size: Int, alignment: Int = 1) -> Piece
     fails Refusal {
+  claim never allocates
+  claim cost.steps() <= 10
+  claim if succeeds {
+    result.end == end
+      and result.size == size
+      and result.offset % alignment == 0
+      and old @track.edge <= result.offset
+      and result.offset + size <= old @scratch.edge
+  }
+
+  // A request is only refused if no aligned run of free bytes could hold it.
+  claim if fails and size >= 0 and alignment >= 1 {
+    every offset in @track.edge..=@scratch.edge - size { offset % alignment != 0 }
+  }
+
+  claim if fails { identical(self, old self) }
+  claim @block == old @block
+
   if size < 0 { fail :negative_size }
   if alignment < 1 { fail :alignment_below_one }
 
@@ -171,6 +207,11 @@ pub inline fn Arena.allocate(edit self, end: End, size: Int, alignment: Int = 1)
 // Marks one end, so that `rewind` can release whatever is allocated there from now on. The mark
 // stays open until the end is rewound to it or to an older one.
 pub fn Arena.mark(edit self, end: End) -> Mark fails TooManyMarks {
+  claim never allocates
+  claim cost.steps() <= 10
+  claim if fails { identical(self, old self) }
+  claim @block == old @block
+
   edit stack = @stack(end)
   if stack.depth == stack.scopes.size - 1 { fail TooManyMarks { max_marks: stack.depth } }
 
@@ -183,6 +224,11 @@ pub fn Arena.mark(edit self, end: End) -> Mark fails TooManyMarks {
 // Releases every piece that the mark's end has handed out since the mark. That uses up the mark,
 // and any later ones at its end. A stale mark is refused, and changes nothing.
 pub fn Arena.rewind(edit self, mark: Mark) fails StaleMark {
+  claim never allocates
+  claim cost.steps() <= 10
+  claim if fails { identical(self, old self) }
+  claim @block == old @block
+
   if not @stack(mark.end).is_open(mark.depth, mark.serial) { fail StaleMark {} }
 
   @earlier_peak = @peak()
@@ -196,9 +242,9 @@ pub fn Arena.rewind(edit self, mark: Mark) fails StaleMark {
 // Whether a piece is still allocated. A released piece stays released when its bytes are reused.
 pub fn Arena.is_live(self, piece: Piece) -> Bool {
   // Only another arena's piece can be in an open scope and yet outside its end's bytes.
-  is_inside = match piece.end {
+  is_inside = piece.offset + piece.size <= @block.size and match piece.end {
     :track => piece.offset + piece.size <= @track.edge
-    :scratch => @scratch.edge <= piece.offset and piece.offset + piece.size <= @block.size
+    :scratch => @scratch.edge <= piece.offset
   }
 
   is_inside and @stack(piece.end).is_open(piece.depth, piece.serial)
