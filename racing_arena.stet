@@ -86,6 +86,12 @@ type Stack {
 }
   claim @depth < @scopes.size <= 1 << 32
 
+  // Serials rise with depth.
+  claim every inner in 0..=@depth {
+    @scopes[inner].serial <= @last_serial
+      and every outer in 0..inner { @scopes[outer].serial < @scopes[inner].serial }
+  }
+
 fn Stack.new(edge: Size, max_marks: u32) -> Stack {
   Stack { edge, scopes: List.filled(Int(max_marks) + 1, Scope { serial: 0, edge_at_start: edge }) }
 }
@@ -170,6 +176,18 @@ pub inline fn Arena.allocate(edit self, end: End, size: Int, alignment: Int = 1)
       and result.offset + size <= old @scratch.edge
   }
 
+  // The end moves just far enough to take in the piece, and the other end stays where it is.
+  claim if succeeds {
+    match end {
+      :track => @track.edge == result.offset + size
+        and result.offset - old @track.edge < alignment
+        and identical(@scratch, old @scratch)
+      :scratch => @scratch.edge == result.offset
+        and old @scratch.edge - (result.offset + size) < alignment
+        and identical(@track, old @track)
+    }
+  }
+
   // A request is only refused if no aligned run of free bytes could hold it.
   claim if fails and size >= 0 and alignment >= 1 {
     every offset in @track.edge..=@scratch.edge - size { offset % alignment != 0 }
@@ -177,6 +195,8 @@ pub inline fn Arena.allocate(edit self, end: End, size: Int, alignment: Int = 1)
 
   claim if fails { identical(self, old self) }
   claim @block == old @block
+  claim if succeeds { @is_live(result) and @has_issued(result) }
+  claim releases_nothing(old self, self)
 
   if size < 0 { fail :negative_size }
   if alignment < 1 { fail :alignment_below_one }
@@ -209,8 +229,10 @@ pub inline fn Arena.allocate(edit self, end: End, size: Int, alignment: Int = 1)
 pub fn Arena.mark(edit self, end: End) -> Mark fails TooManyMarks {
   claim never allocates
   claim cost.steps() <= 10
-  claim if fails { identical(self, old self) }
+  claim fails == ((old self).stack(end).depth + 1 == (old self).stack(end).scopes.size)
+  claim if succeeds { result.end == end and @is_open(result) } else { identical(self, old self) }
   claim @block == old @block
+  claim releases_nothing(old self, self) and @available() == (old self).available()
 
   edit stack = @stack(end)
   if stack.depth == stack.scopes.size - 1 { fail TooManyMarks { max_marks: stack.depth } }
@@ -226,8 +248,17 @@ pub fn Arena.mark(edit self, end: End) -> Mark fails TooManyMarks {
 pub fn Arena.rewind(edit self, mark: Mark) fails StaleMark {
   claim never allocates
   claim cost.steps() <= 10
+  claim fails == not (old self).is_open(mark)
   claim if fails { identical(self, old self) }
   claim @block == old @block
+  claim match mark.end {
+    :track => identical(@scratch, old @scratch)
+    :scratch => identical(@track, old @track)
+  }
+
+  claim every older: Mark {
+    if (old self).is_open(older) and older.serial < mark.serial { @is_open(older) }
+  }
 
   if not @stack(mark.end).is_open(mark.depth, mark.serial) { fail StaleMark {} }
 
@@ -291,4 +322,45 @@ inline fn distance_up(offset: Size, alignment: Int) -> Int {
 
   past = distance_down(offset, alignment)
   if past == 0 { 0 } else { alignment - past }
+}
+
+// The claims here and in proved.stet are written in terms of these, which are never compiled.
+
+// Whether the end can still be rewound to this mark.
+pub spec fn Arena.is_open(self, mark: Mark) -> Bool {
+  @stack(mark.end).is_open(mark.depth, mark.serial)
+}
+
+// What stays true of a piece once this arena has handed it out. No later scope can have its serial,
+// and while its own scope is open, it's live and clear of all that the inner scopes could release.
+pub spec fn Arena.has_issued(self, piece: Piece) -> Bool {
+  stack = @stack(piece.end)
+  piece.serial <= stack.last_serial
+    and if stack.is_open(piece.depth, piece.serial) {
+      @is_live(piece) and every inner in piece.depth + 1..=stack.depth {
+        match piece.end {
+          :track => piece.offset + piece.size <= stack.scopes[inner].edge_at_start
+          :scratch => stack.scopes[inner].edge_at_start <= piece.offset
+        }
+      }
+    }
+}
+
+// What stays true of a mark once this arena has made it.
+pub spec fn Arena.has_made(self, mark: Mark) -> Bool { mark.serial <= @stack(mark.end).last_serial }
+
+// How many bytes an open mark's end will hold after a rewind to it.
+pub spec fn Arena.used_at(self, mark: Mark) -> Int {
+  if not @is_open(mark) { return 0 }
+  edge = @stack(mark.end).scopes[mark.depth].edge_at_start
+  if mark.end is :track { edge } else { @block.size - edge }
+}
+
+spec fn releases_nothing(before: Arena, after: Arena) -> Bool {
+  (every piece: Piece {
+    if before.is_live(piece) { after.is_live(piece) }
+  })
+    and every mark: Mark {
+      if before.is_open(mark) { after.is_open(mark) }
+    }
 }

@@ -1,0 +1,141 @@
+// Laws about several calls, which are here only to be proved. Each starts from any arena, and lets
+// any steps happen between its own calls, with any marks and pieces, even stale or made-up ones.
+import ./racing_arena { Arena, End, Mark, Piece }
+
+pub data Request { end: End, size: Int, alignment: Int }
+pub type Step = allocate(Request) | mark(End) | rewind(Mark) | write(Piece, u8)
+
+fn allocate(edit arena: Arena, request: Request) -> Piece {
+  arena.allocate(request.end, request.size, request.alignment)
+}
+
+// Whatever was released or stale before the steps still is after them, and a mark that stays open
+// leads back to the same edge.
+fn run(edit arena: Arena, steps: [Step]) {
+  claim only_released(old arena, arena)
+
+  for step in steps {
+    invariant only_released(old arena, arena)
+
+    match step {
+      :allocate(request) => _ = allocate(edit arena, request) catch _ { continue }
+      :mark(end) => _ = arena.mark(end) catch _ { continue }
+      :rewind(mark) => arena.rewind(mark) catch _ { continue }
+      :write(piece, byte) => arena.bytes(piece).fill(byte) catch _ { continue }
+    }
+  }
+}
+
+spec fn only_released(before: Arena, after: Arena) -> Bool {
+  (every piece: Piece {
+    if before.has_issued(piece) {
+      after.has_issued(piece) and if after.is_live(piece) { before.is_live(piece) }
+    }
+  })
+    and every mark: Mark {
+      if before.has_made(mark) {
+        after.has_made(mark)
+          and if after.is_open(mark) {
+            before.is_open(mark) and after.used_at(mark) == before.used_at(mark)
+          }
+      }
+    }
+}
+
+pub fn live_pieces_never_overlap(
+  edit arena: Arena,
+  requests: [Request; 2],
+  steps: [List<Step>; 2],
+) -> Bool {
+  claim if succeeds { result }
+
+  a = allocate(edit arena, requests[0])
+  run(edit arena, steps[0])
+  b = allocate(edit arena, requests[1])
+  run(edit arena, steps[1])
+
+  are_apart = a.offset + a.size <= b.offset or b.offset + b.size <= a.offset
+  are_apart or not arena.is_live(a) or not arena.is_live(b)
+}
+
+pub fn rewind_keeps_older_pieces(
+  edit arena: Arena,
+  request: Request,
+  end: End,
+  steps: [List<Step>; 2],
+) -> Bool {
+  claim if succeeds { result }
+
+  piece = allocate(edit arena, request)
+  run(edit arena, steps[0])
+  mark = arena.mark(end)
+  run(edit arena, steps[1])
+
+  was_live = arena.is_live(piece)
+  arena.rewind(mark)
+  arena.is_live(piece) == was_live
+}
+
+pub fn rewind_releases_newer_pieces_for_good(
+  edit arena: Arena,
+  request: Request,
+  steps: [List<Step>; 3],
+) -> Bool {
+  claim if succeeds { result }
+
+  mark = arena.mark(request.end)
+  run(edit arena, steps[0])
+  piece = allocate(edit arena, request)
+  run(edit arena, steps[1])
+  arena.rewind(mark)
+  run(edit arena, steps[2])
+
+  not arena.is_live(piece)
+}
+
+pub fn rewind_gives_back_every_byte(edit arena: Arena, end: End, steps: [Step]) -> Bool {
+  claim if succeeds { result }
+
+  used = arena.used(end)
+  mark = arena.mark(end)
+  run(edit arena, steps)
+  arena.rewind(mark)
+  arena.used(end) == used
+}
+
+pub fn rewind_makes_marks_stale_for_good(
+  edit arena: Arena,
+  end: End,
+  steps: [List<Step>; 3],
+) -> Bool {
+  claim if succeeds { result }
+
+  outer = arena.mark(end)
+  run(edit arena, steps[0])
+  inner = arena.mark(end)
+  run(edit arena, steps[1])
+  arena.rewind(outer)
+  run(edit arena, steps[2])
+
+  refuses(edit arena, inner) and refuses(edit arena, outer)
+}
+
+fn refuses(edit arena: Arena, mark: Mark) -> Bool {
+  arena.rewind(mark) catch _ { return true }
+  false
+}
+
+pub fn writing_stays_inside_its_piece(
+  edit arena: Arena,
+  target: Piece,
+  other: Piece,
+  byte: u8,
+) -> Bool {
+  require target.offset + target.size <= other.offset or other.offset + other.size <= target.offset
+
+  claim if succeeds { result }
+
+  before = copy arena.bytes(other)
+  arena.bytes(target).fill(byte)
+  arena.bytes(other) == before
+}
