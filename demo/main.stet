@@ -6,7 +6,7 @@ import random
 const block_size = 128 * 1024
 const segment_count = 1000
 const segment_length = 5000
-const sparks_per_car = 40
+const sparks_per_car = 44
 
 type Car { name: Text, distance: Int = 0 }
 
@@ -86,13 +86,12 @@ fn run_race(frames: Size) {
 
   winner = race.cars.max_by(car => car.distance) else panic("the race has cars")
   laps = winner.distance / (segment_count * segment_length)
+  condition = if race.track_checksum() == checksum { "intact" } else { "DAMAGED" }
   arena = race.arena
   Console.print("{winner.name} wins after {laps} laps and {frames} frames")
   Console.print("Scratch pieces: {race.allocations} granted, {race.dropped_sparks} refused")
   Console.print("Peak: {arena.peak()} of {arena.capacity()} bytes")
-  Console.print(
-    "Track: {arena.used(:track)} bytes, {if race.track_checksum() == checksum { "intact" } else { "DAMAGED" }}"
-  )
+  Console.print("Track: {arena.used(:track)} bytes, {condition}")
   Console.print("Scratch: {arena.peak_of(:scratch)} bytes at most, {arena.used(:scratch)} now")
 }
 

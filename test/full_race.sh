@@ -1,5 +1,5 @@
 #!/bin/sh
-# Runs the demo's whole race: 100,000 frames with 328 allocations in each. It needs well under a
+# Runs the demo's whole race: 100,000 frames with 360 requests in each. It needs well under a
 # second, so the time limit only catches work that's no longer constant.
 set -e
 
@@ -9,9 +9,9 @@ stet build demo/main.stet -o "$folder/race"
 timeout 10 "$folder/race" > "$folder/report"
 
 diff - "$folder/report" <<'END'
-Flash wins after 6 laps and 100000 frames
-Scratch pieces: 32800000 granted, 0 refused
-Peak: 130631 of 131072 bytes
+Gale wins after 6 laps and 100000 frames
+Scratch pieces: 35967822 granted, 32178 refused
+Peak: 131071 of 131072 bytes
 Track: 116935 bytes, intact
-Scratch: 13696 bytes at most, 0 now
+Scratch: 14136 bytes at most, 0 now
 END
