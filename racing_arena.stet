@@ -5,8 +5,6 @@ pub module
 
 must only panic explicitly
 
-import cost
-
 pub type End = track | scratch
 
 // Some bytes of the block. The offset is counted from the block's start. The depth and the serial
@@ -167,7 +165,6 @@ pub fn Arena.peak_of(self, end: End) -> Size { max(@stack(end).earlier_peak, @us
 pub inline fn Arena.allocate(edit self, end: End, size: Int, alignment: Int = 1) -> Piece
     fails Refusal {
   claim never allocates
-  claim cost.steps() <= 10
   claim if succeeds {
     result.end == end
       and result.size == size
@@ -228,7 +225,6 @@ pub inline fn Arena.allocate(edit self, end: End, size: Int, alignment: Int = 1)
 // stays open until the end is rewound to it or to an older one.
 pub fn Arena.mark(edit self, end: End) -> Mark fails TooManyMarks {
   claim never allocates
-  claim cost.steps() <= 10
   claim fails == ((old self).stack(end).depth + 1 == (old self).stack(end).scopes.size)
   claim if succeeds { result.end == end and @is_open(result) } else { identical(self, old self) }
   claim @block == old @block
@@ -247,7 +243,6 @@ pub fn Arena.mark(edit self, end: End) -> Mark fails TooManyMarks {
 // and any later ones at its end. A stale mark is refused, and changes nothing.
 pub fn Arena.rewind(edit self, mark: Mark) fails StaleMark {
   claim never allocates
-  claim cost.steps() <= 10
   claim fails == not (old self).is_open(mark)
   claim if fails { identical(self, old self) }
   claim @block == old @block

@@ -199,3 +199,17 @@ test "the peak is the most that was in use at one time, with its padding" {
   expect arena.allocate(:track, 51) fails :no_room
   expect arena.peak() == 50
 }
+
+// If any of these calls visited each byte or each open mark, this would run far past its time
+// limit.
+test "a call's time doesn't grow with the bytes or the marks involved" {
+  end = each(End.all)
+  var arena = Arena(1 << 24, max_marks: 200_000)
+  for _ in 0..100_000 { _ = arena.mark(end) }
+  for _ in 0..100_000 {
+    frame = arena.mark(end)
+    piece = arena.allocate(end, 1 << 23, alignment: 1 << 20)
+    expect arena.is_live(piece)
+    arena.rewind(frame)
+  }
+}
