@@ -10,3 +10,11 @@
 4. A request that fits is granted. One that doesn't, however absurd, is refused and changes nothing.
 5. A stale mark or a released piece can't be used to damage live pieces.
 6. Allocating and rewinding take constant time, and no memory beyond what the arena got when it was made.
+
+## Other rules
+- An empty piece is granted like any other, so it's aligned, and its padding has to fit.
+- Offset 0 suits every alignment. So while the track is empty, a scratch piece with a huge alignment lands there, and its padding takes the rest of the block.
+- A mark takes none of the block. One that's never rewound counts toward `max_marks` until its end is rewound to an older mark.
+- A piece allocated while its end has no open mark lasts as long as the arena.
+- The scratch end's padding depends on the block's size, so a block of exactly `peak()` bytes may be too small for the same race.
+- A block or a `max_marks` that the machine has no memory for stops the program in `Arena.new`, as any failed allocation does.
