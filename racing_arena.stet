@@ -165,7 +165,7 @@ pub fn Arena.peak_of(self, end: End) -> Size { max(@stack(end).earlier_peak, @us
 pub inline fn Arena.allocate(edit self, end: End, size: Int, alignment: Int = 1) -> Piece
     fails Refusal {
   claim never allocates
-  claim if succeeds {
+  tested claim if succeeds {
     result.end == end
       and result.size == size
       and result.offset % alignment == 0
@@ -174,7 +174,7 @@ pub inline fn Arena.allocate(edit self, end: End, size: Int, alignment: Int = 1)
   }
 
   // The end moves just far enough to take in the piece, and the other end stays where it is.
-  claim if succeeds {
+  tested claim if succeeds {
     match end {
       :track => @track.edge == result.offset + size
         and result.offset - old @track.edge < alignment
@@ -186,39 +186,43 @@ pub inline fn Arena.allocate(edit self, end: End, size: Int, alignment: Int = 1)
   }
 
   // A request is only refused if no aligned run of free bytes could hold it.
-  claim if fails and size >= 0 and alignment >= 1 {
+  tested claim if fails and size >= 0 and alignment >= 1 {
     every offset in @track.edge..=@scratch.edge - size { offset % alignment != 0 }
   }
 
-  claim if fails { identical(self, old self) }
-  claim @block == old @block
-  claim if succeeds { @is_live(result) and @has_issued(result) }
+  tested claim if fails { identical(self, old self) }
+  tested claim @block == old @block
+  tested claim if succeeds { @is_live(result) and @has_issued(result) }
   claim releases_nothing(old self, self)
 
   if size < 0 { fail :negative_size }
   if alignment < 1 { fail :alignment_below_one }
 
-  // The size and the padding may each be near Int's limit, so they're compared with the room that's
-  // left before anything is added to them.
-  if size > @available() { fail :no_room }
-  spare = @available() - size
-
-  match end {
+  offset = match end {
     :track => {
+      // The size and the padding may each be near Int's limit, so they're compared with the room
+      // that's left before anything is added to them.
+      room = @scratch.edge - @track.edge
+      if size > room { fail :no_room }
       padding = distance_up(@track.edge, alignment)
-      if padding > spare { fail :no_room }
-      offset = @track.edge + padding
-      @track.edge = offset + size
-      @track.piece(end, offset, size)
+      if padding > room - size { fail :no_room }
+      start = @track.edge + padding
+      @track.edge = start + size
+      start
     }
     :scratch => {
-      padding = distance_down(@scratch.edge - size, alignment)
-      if padding > spare { fail :no_room }
-      offset = @scratch.edge - size - padding
-      @scratch.edge = offset
-      @scratch.piece(end, offset, size)
+      if size > @scratch.edge { fail :no_room }
+      start = align_down(@scratch.edge - size, alignment)
+      if start < @track.edge { fail :no_room }
+      @scratch.edge = start
+      start
     }
   }
+
+  // The caller is about to write here. Stores finish in order, so without this each one that misses
+  // the cache holds up all those after it.
+  @block.prefetch(offset)
+  @stack(end).piece(end, offset, size)
 }
 
 // Marks one end, so that `rewind` can release whatever is allocated there from now on. The mark
@@ -304,18 +308,18 @@ pub fn Arena.edit_two<R: Any, E>(
   }
 }
 
-// How far it is from an offset down to a multiple of the alignment. The mask saves a division.
-inline fn distance_down(offset: Size, alignment: Int) -> Int {
+// The nearest multiple of the alignment at or below an offset. The mask saves a division.
+inline fn align_down(offset: Size, alignment: Int) -> Size {
   require alignment >= 1
 
-  if alignment.is_power_of_two() { offset & (alignment - 1) } else { offset % alignment }
+  if alignment.is_power_of_two() { offset & ~(alignment - 1) } else { offset - offset % alignment }
 }
 
 // How far it is from an offset up to a multiple of the alignment.
 inline fn distance_up(offset: Size, alignment: Int) -> Int {
   require alignment >= 1
 
-  past = distance_down(offset, alignment)
+  past = offset - align_down(offset, alignment)
   if past == 0 { 0 } else { alignment - past }
 }
 
