@@ -14,8 +14,9 @@ pub type Piece {
   pub readonly offset: Size,
   pub readonly size: Size,
   depth: u32,
-  serial: Size,
+  serial: Int,
 }
+  claim @serial % 2 == Int(@end)
 
 Piece is Equal
 
@@ -24,7 +25,7 @@ pub fn Piece.is_before(self, other: Piece) -> Bool { @offset + @size <= other.of
 
 // A point that one end can be rewound to. It names the scope that it opened, and holds no offset,
 // so even a misused mark can't move an end to the middle of a piece.
-pub type Mark { pub readonly end: End, depth: u32, serial: Size } where depth >= 1
+pub type Mark { pub readonly end: End, depth: u32, serial: Int } where depth >= 1
 
 Mark is Equal
 
@@ -71,42 +72,53 @@ PieceError is Shown {
 
 // A mark opens a scope, and a rewind closes it along with those inside it. An end never uses a
 // serial twice, which tells a closed scope from a later one at the same depth.
-type Scope { serial: Size, edge_at_start: Size }
+type Scope { serial: Int, edge_at_start: Size }
+
+// The track's serials are even and scratch's are odd, so comparing two also compares their ends.
+inline fn serial_for(end: End, marks_made: Size) -> Int { 2 * marks_made + Int(end) }
 
 // The bookkeeping for one end. Its edge is the offset where its bytes meet the free ones. The open
-// scopes are `scopes[..=depth]`, and the first of them has no mark and never closes.
+// scopes are `scopes[..=depth]`, and the first of them has no mark and never closes. Nearly every
+// call needs the innermost one's serial, so `serial` is a copy of it.
 type Stack {
   edge: Size,
   scopes: List<Scope>,
   depth: u32 = 0,
-  last_serial: Size = 0,
+  serial: Int,
+  marks_made: Size = 0,
   earlier_peak: Size = 0,
 }
   claim @depth < @scopes.size <= 1 << 32
+  claim @serial == @scopes[@depth].serial
 
   // Serials rise with depth.
   claim every inner in 0..=@depth {
-    @scopes[inner].serial <= @last_serial
+    @scopes[inner].serial / 2 <= @marks_made
       and every outer in 0..inner { @scopes[outer].serial < @scopes[inner].serial }
   }
 
-fn Stack.new(edge: Size, max_marks: u32) -> Stack {
-  Stack { edge, scopes: List.filled(Int(max_marks) + 1, Scope { serial: 0, edge_at_start: edge }) }
+fn Stack.new(end: End, edge: Size, max_marks: u32) -> Stack {
+  serial = serial_for(end, 0)
+  scopes = List.filled(Int(max_marks) + 1, Scope { serial, edge_at_start: edge })
+  Stack { edge, scopes, serial }
 }
 
-fn Stack.is_open(self, depth: u32, serial: Size) -> Bool {
+inline fn Stack.is_open(self, depth: u32, serial: Int) -> Bool {
   depth <= @depth and @scopes[depth].serial == serial
 }
 
 // A piece that belongs to the innermost scope.
-fn Stack.piece(self, end: End, offset: Size, size: Size) -> Piece {
-  Piece { end, offset, size, depth: @depth, serial: @scopes[@depth].serial }
+inline fn Stack.piece(self, end: End, offset: Size, size: Size) -> Piece {
+  Piece { end, offset, size, depth: @depth, serial: @serial }
 }
 
 // An arena is unique so that passing it around can never copy the block. Usage only falls in
 // `rewind`, so that's where each `earlier_peak` is recorded, and allocating doesn't pay for it.
 pub unique type Arena { block: List<u8>, track: Stack, scratch: Stack, earlier_peak: Size = 0 }
   claim @track.edge <= @scratch.edge <= @block.size
+
+  claim every depth in 0..=@track.depth { @track.scopes[depth].serial % 2 == 0 }
+  claim every depth in 0..=@scratch.depth { @scratch.scopes[depth].serial % 2 == 1 }
 
   // So a rewind only ever moves an edge back toward its own end of the block.
   claim every depth in 0..=@track.depth {
@@ -129,12 +141,12 @@ pub fn Arena.new(capacity: Size, max_marks: u32 = 64) -> Arena {
 
   Arena {
     block: List.filled(capacity, u8(0)),
-    track: Stack(0, max_marks),
-    scratch: Stack(capacity, max_marks),
+    track: Stack(:track, 0, max_marks),
+    scratch: Stack(:scratch, capacity, max_marks),
   }
 }
 
-fn Arena.stack(self, end: End) -> edit Stack {
+inline fn Arena.stack(self, end: End) -> edit Stack {
   match end {
     :track => @track
     :scratch => @scratch
@@ -238,9 +250,10 @@ pub fn Arena.mark(edit self, end: End) -> Mark fails TooManyMarks {
   if stack.depth == stack.scopes.size - 1 { fail TooManyMarks { max_marks: stack.depth } }
 
   stack.depth += 1
-  stack.last_serial += 1
-  stack.scopes[stack.depth] = Scope { serial: stack.last_serial, edge_at_start: stack.edge }
-  Mark { end, depth: stack.depth, serial: stack.last_serial }
+  stack.marks_made += 1
+  stack.serial = serial_for(end, stack.marks_made)
+  stack.scopes[stack.depth] = Scope { serial: stack.serial, edge_at_start: stack.edge }
+  Mark { end, depth: stack.depth, serial: stack.serial }
 }
 
 // Releases every piece that the mark's end has handed out since the mark. That uses up the mark,
@@ -267,27 +280,40 @@ pub fn Arena.rewind(edit self, mark: Mark) fails StaleMark {
   stack.earlier_peak = end_peak
   stack.edge = stack.scopes[mark.depth].edge_at_start
   stack.depth = mark.depth - 1
+  stack.serial = stack.scopes[stack.depth].serial
 }
 
 // Whether a piece is still allocated. A released piece stays released when its bytes are reused.
-pub fn Arena.is_live(self, piece: Piece) -> Bool {
-  // Only another arena's piece can be in an open scope and yet outside its end's bytes.
-  is_inside = piece.offset + piece.size <= @block.size and match piece.end {
-    :track => piece.offset + piece.size <= @track.edge
-    :scratch => @scratch.edge <= piece.offset
+pub inline fn Arena.is_live(self, piece: Piece) -> Bool {
+  tested claim result == (@holds(piece) and piece.offset + piece.size <= @block.size)
+
+  // Most pieces are in scratch's innermost scope, and that case needs no lookup.
+  is_held = if piece.serial == @scratch.serial {
+    piece.depth == @scratch.depth and @scratch.edge <= piece.offset
+  } else {
+    @holds(piece)
   }
 
-  is_inside and @stack(piece.end).is_open(piece.depth, piece.serial)
+  is_held and piece.offset + piece.size <= @block.size
+}
+
+// Whether a piece is in an open scope, and on its own end's side of the free bytes. Only another
+// arena's piece can be the first and not the second.
+inline fn Arena.holds(self, piece: Piece) -> Bool {
+  match piece.end {
+    :scratch => @scratch.edge <= piece.offset and @scratch.is_open(piece.depth, piece.serial)
+    :track => piece.offset + piece.size <= @track.edge and @track.is_open(piece.depth, piece.serial)
+  }
 }
 
 // A live piece's bytes, which can be edited in place if the arena can be.
-pub fn Arena.bytes(self, piece: Piece) -> edit [u8] fails PieceError {
+pub inline fn Arena.bytes(self, piece: Piece) -> edit [u8] fails PieceError {
   if not @is_live(piece) { fail :released }
   @block[piece.offset..piece.offset + piece.size]
 }
 
 // Lends the bytes of two different live pieces at once, as when filling scratch from the track.
-pub fn Arena.edit_two<R: Any, E>(
+pub inline fn Arena.edit_two<R: Any, E>(
   edit self,
   a: Piece,
   b: Piece,
@@ -334,7 +360,7 @@ pub spec fn Arena.is_open(self, mark: Mark) -> Bool {
 // and while its own scope is open, it's live and clear of all that the inner scopes could release.
 pub spec fn Arena.has_issued(self, piece: Piece) -> Bool {
   stack = @stack(piece.end)
-  piece.serial <= stack.last_serial
+  piece.serial <= serial_for(piece.end, stack.marks_made)
     and if stack.is_open(piece.depth, piece.serial) {
       @is_live(piece) and every inner in piece.depth + 1..=stack.depth {
         match piece.end {
@@ -346,7 +372,9 @@ pub spec fn Arena.has_issued(self, piece: Piece) -> Bool {
 }
 
 // What stays true of a mark once this arena has made it.
-pub spec fn Arena.has_made(self, mark: Mark) -> Bool { mark.serial <= @stack(mark.end).last_serial }
+pub spec fn Arena.has_made(self, mark: Mark) -> Bool {
+  mark.serial <= serial_for(mark.end, @stack(mark.end).marks_made)
+}
 
 // How many bytes an open mark's end will hold after a rewind to it.
 pub spec fn Arena.used_at(self, mark: Mark) -> Int {
