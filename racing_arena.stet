@@ -86,9 +86,8 @@ type Stack {
   depth: u32 = 0,
   serial: Int,
   marks_made: Size = 0,
-  earlier_peak: Size = 0,
-}
-  claim @depth < @scopes.size <= 1 << 32
+  farthest_edge: Size,
+} where depth < scopes.size <= 1 << 32
   claim @serial == @scopes[@depth].serial
 
   // Serials rise with depth.
@@ -100,7 +99,7 @@ type Stack {
 fn Stack.new(end: End, edge: Size, max_marks: u32) -> Stack {
   serial = serial_for(end, 0)
   scopes = List.filled(Int(max_marks) + 1, Scope { serial, edge_at_start: edge })
-  Stack { edge, scopes, serial }
+  Stack { edge, scopes, serial, farthest_edge: edge }
 }
 
 inline fn Stack.is_open(self, depth: u32, serial: Int) -> Bool {
@@ -113,9 +112,11 @@ inline fn Stack.piece(self, end: End, offset: Size, size: Size) -> Piece {
 }
 
 // An arena is unique so that passing it around can never copy the block. Usage only falls in
-// `rewind`, so that's where each `earlier_peak` is recorded, and allocating doesn't pay for it.
-pub unique type Arena { block: List<u8>, track: Stack, scratch: Stack, earlier_peak: Size = 0 }
+// `rewind`, so that's where `least_available` and each `farthest_edge` are recorded, and allocating
+// doesn't pay for them.
+pub unique type Arena { block: List<u8>, track: Stack, scratch: Stack, least_available: Int }
   claim @track.edge <= @scratch.edge <= @block.size
+  claim 0 <= @least_available <= @block.size
 
   claim every depth in 0..=@track.depth { @track.scopes[depth].serial % 2 == 0 }
   claim every depth in 0..=@scratch.depth { @scratch.scopes[depth].serial % 2 == 1 }
@@ -143,6 +144,7 @@ pub fn Arena.new(capacity: Size, max_marks: u32 = 64) -> Arena {
     block: List.filled(capacity, u8(0)),
     track: Stack(:track, 0, max_marks),
     scratch: Stack(:scratch, capacity, max_marks),
+    least_available: capacity,
   }
 }
 
@@ -167,10 +169,15 @@ pub fn Arena.used(self, end: End) -> Size {
 }
 
 // The most bytes that were ever in use at once, at both ends together.
-pub fn Arena.peak(self) -> Size { max(@earlier_peak, @capacity() - @available()) }
+pub fn Arena.peak(self) -> Size { @capacity() - min(@least_available, @available()) }
 
 // The most bytes that one end has ever held.
-pub fn Arena.peak_of(self, end: End) -> Size { max(@stack(end).earlier_peak, @used(end)) }
+pub fn Arena.peak_of(self, end: End) -> Size {
+  match end {
+    :track => max(@track.farthest_edge, @track.edge)
+    :scratch => @block.size - min(@scratch.farthest_edge, @scratch.edge)
+  }
+}
 
 // Hands out `size` bytes at a multiple of `alignment`, as close to the given end as they can be.
 // The bytes aren't cleared. A request that's refused changes nothing.
@@ -239,7 +246,7 @@ pub inline fn Arena.allocate(edit self, end: End, size: Int, alignment: Int = 1)
 
 // Marks one end, so that `rewind` can release whatever is allocated there from now on. The mark
 // stays open until the end is rewound to it or to an older one.
-pub fn Arena.mark(edit self, end: End) -> Mark fails TooManyMarks {
+pub inline fn Arena.mark(edit self, end: End) -> Mark fails TooManyMarks {
   claim never allocates
   claim fails == ((old self).stack(end).depth + 1 == (old self).stack(end).scopes.size)
   claim if succeeds { result.end == end and @is_open(result) } else { identical(self, old self) }
@@ -258,7 +265,7 @@ pub fn Arena.mark(edit self, end: End) -> Mark fails TooManyMarks {
 
 // Releases every piece that the mark's end has handed out since the mark. That uses up the mark,
 // and any later ones at its end. A stale mark is refused, and changes nothing.
-pub fn Arena.rewind(edit self, mark: Mark) fails StaleMark {
+pub inline fn Arena.rewind(edit self, mark: Mark) fails StaleMark {
   claim never allocates
   claim fails == not (old self).is_open(mark)
   claim if fails { identical(self, old self) }
@@ -274,10 +281,13 @@ pub fn Arena.rewind(edit self, mark: Mark) fails StaleMark {
 
   if not @stack(mark.end).is_open(mark.depth, mark.serial) { fail StaleMark {} }
 
-  @earlier_peak = @peak()
-  end_peak = @peak_of(mark.end)
+  @least_available = min(@least_available, @scratch.edge - @track.edge)
   edit stack = @stack(mark.end)
-  stack.earlier_peak = end_peak
+  stack.farthest_edge = match mark.end {
+    :track => max(stack.farthest_edge, stack.edge)
+    :scratch => min(stack.farthest_edge, stack.edge)
+  }
+
   stack.edge = stack.scopes[mark.depth].edge_at_start
   stack.depth = mark.depth - 1
   stack.serial = stack.scopes[stack.depth].serial
