@@ -97,8 +97,10 @@ type Stack {
   }
 
 fn Stack.new(end: End, edge: Size, max_marks: u32) -> Stack {
+  // A large list of zeros takes no memory until it's written, so unused marks cost nothing.
+  var scopes = List.filled(Int(max_marks) + 1, Scope { serial: 0, edge_at_start: 0 })
   serial = serial_for(end, 0)
-  scopes = List.filled(Int(max_marks) + 1, Scope { serial, edge_at_start: edge })
+  scopes[0] = Scope { serial, edge_at_start: edge }
   Stack { edge, scopes, serial, farthest_edge: edge }
 }
 
