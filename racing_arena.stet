@@ -110,6 +110,8 @@ inline fn Stack.is_open(self, depth: u32, serial: Int) -> Bool {
 
 // A piece that belongs to the innermost scope.
 inline fn Stack.piece(self, end: End, offset: Size, size: Size) -> Piece {
+  proved require @serial % 2 == Int(end)
+
   Piece { end, offset, size, depth: @depth, serial: @serial }
 }
 
@@ -186,7 +188,7 @@ pub fn Arena.peak_of(self, end: End) -> Size {
 pub inline fn Arena.allocate(edit self, end: End, size: Int, alignment: Int = 1) -> Piece
     fails Refusal {
   claim never allocates
-  tested claim if succeeds {
+  claim if succeeds {
     result.end == end
       and result.size == size
       and result.offset % alignment == 0
@@ -195,7 +197,7 @@ pub inline fn Arena.allocate(edit self, end: End, size: Int, alignment: Int = 1)
   }
 
   // The end moves just far enough to take in the piece, and the other end stays where it is.
-  tested claim if succeeds {
+  claim if succeeds {
     match end {
       :track => @track.edge == result.offset + size
         and result.offset - old @track.edge < alignment
@@ -207,13 +209,13 @@ pub inline fn Arena.allocate(edit self, end: End, size: Int, alignment: Int = 1)
   }
 
   // A request is only refused if no aligned run of free bytes could hold it.
-  tested claim if fails and size >= 0 and alignment >= 1 {
+  claim if fails and size >= 0 and alignment >= 1 {
     every offset in @track.edge..=@scratch.edge - size { offset % alignment != 0 }
   }
 
-  tested claim if fails { identical(self, old self) }
-  tested claim @block == old @block
-  tested claim if succeeds { @is_live(result) and @has_issued(result) }
+  claim if fails { identical(self, old self) }
+  claim @block == old @block
+  claim if succeeds { @is_live(result) and @has_issued(result) }
   claim releases_nothing(old self, self)
 
   if size < 0 { fail :negative_size }
@@ -297,7 +299,7 @@ pub inline fn Arena.rewind(edit self, mark: Mark) fails StaleMark {
 
 // Whether a piece is still allocated. A released piece stays released when its bytes are reused.
 pub inline fn Arena.is_live(self, piece: Piece) -> Bool {
-  tested claim result == (@holds(piece) and piece.offset + piece.size <= @block.size)
+  claim result == @is_plainly_live(piece)
 
   // Most pieces are in scratch's innermost scope, and that case needs no lookup.
   is_held = if piece.serial == @scratch.serial {
@@ -366,6 +368,16 @@ inline fn distance_up(offset: Size, alignment: Int) -> Int {
 // Whether the end can still be rewound to this mark.
 pub spec fn Arena.is_open(self, mark: Mark) -> Bool {
   @stack(mark.end).is_open(mark.depth, mark.serial)
+}
+
+// What `is_live` means, without its shortcut.
+spec fn Arena.is_plainly_live(self, piece: Piece) -> Bool {
+  stack = @stack(piece.end)
+  (low, high) = if piece.end is :track { (0, stack.edge) } else { (stack.edge, @block.size) }
+  low <= piece.offset
+    and piece.offset + piece.size <= high
+    and piece.depth <= stack.depth
+    and stack.scopes[piece.depth].serial == piece.serial
 }
 
 // What stays true of a piece once this arena has handed it out. No later scope can have its serial,
