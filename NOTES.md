@@ -17,4 +17,4 @@
 - A mark takes none of the block. One that's never rewound counts toward `max_marks` until its end is rewound to an older mark.
 - A piece allocated while its end has no open mark lasts as long as the arena.
 - The scratch end's padding depends on the block's size, so a block of exactly `peak()` bytes may be too small for the same race.
-- A block or a `max_marks` that the machine has no memory for stops the program in `Arena.new`, as any failed allocation does.
+- A block or a `max_marks` that the system refuses to reserve stops the program in `Arena.new`, as any failed allocation does.
