@@ -213,6 +213,10 @@ pub inline fn Arena.allocate(edit self, end: End, size: Int, alignment: Int = 1)
     every offset in @track.edge..=@scratch.edge - size { offset % alignment != 0 }
   }
 
+  // A request that makes no sense is refused as that, and never for lack of room.
+  claim (fails :negative_size) == (size < 0)
+  claim (fails :alignment_below_one) == (size >= 0 and alignment < 1)
+
   claim if fails { identical(self, old self) }
   claim @block == old @block
   claim if succeeds { @is_live(result) and @has_issued(result) }

@@ -55,6 +55,24 @@ test "an absurd request is refused, and changes nothing" {
   expect arena.used(:track) == 3 and arena.used(:scratch) == 5
 }
 
+test "a request with several faults is refused for a negative size first, and for room last" {
+  var arena = Arena(10)
+  end = each(End.all)
+  expect arena.allocate(end, -1, alignment: 0) fails :negative_size
+  expect arena.allocate(end, 11, alignment: 0) fails :alignment_below_one
+}
+
+test "each refusal says why" {
+  expect "{Refusal.negative_size}" == "a piece's size can't be negative"
+  expect "{Refusal.alignment_below_one}" == "a piece's alignment has to be at least 1"
+  expect "{Refusal.no_room}" == "the piece doesn't fit between the arena's two ends"
+  expect "{PieceError.released}" == "the piece was released by a rewind"
+  expect "{PieceError.lent_twice}" == "the same bytes can't be lent twice at once"
+  expect "{StaleMark {}}" == "the arena was already rewound to this mark or past it"
+  expect "{TooManyMarks { max_marks: 3 }}"
+    == "this end already has 3 open marks, which is its max_marks"
+}
+
 test "the block's start suits any alignment" {
   var arena = Arena(100)
   expect arena.allocate(each(End.all), 1, each(1 << 62, Int.max_value())).offset == 0
