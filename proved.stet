@@ -13,9 +13,11 @@ fn allocate(edit arena: Arena, request: Request) -> Piece {
 // leads back to the same edge.
 fn run(edit arena: Arena, steps: [Step]) {
   claim only_released(old arena, arena)
+  claim has_same_limits(old arena, arena)
 
   for step in steps {
     invariant only_released(old arena, arena)
+    invariant has_same_limits(old arena, arena)
 
     match step {
       :allocate(request) => _ = allocate(edit arena, request) catch _ { continue }
@@ -40,6 +42,11 @@ spec fn only_released(before: Arena, after: Arena) -> Bool {
           }
       }
     }
+}
+
+spec fn has_same_limits(before: Arena, after: Arena) -> Bool {
+  after.capacity() == before.capacity()
+    and every end: End { after.max_marks(end) == before.max_marks(end) }
 }
 
 pub fn live_pieces_never_overlap(
@@ -123,6 +130,36 @@ pub fn rewind_makes_marks_stale_for_good(
 fn refuses(edit arena: Arena, mark: Mark) -> Bool {
   arena.rewind(mark) catch _ { return true }
   false
+}
+
+// The count that `max_marks` limits goes back to what it was before the mark, so a game that
+// rewinds each frame never runs out of marks.
+pub fn rewind_gives_back_its_marks(edit arena: Arena, end: End, steps: [Step]) {
+  claim if succeeds { arena.open_marks(end) == (old arena).open_marks(end) }
+
+  mark = arena.mark(end)
+  run(edit arena, steps)
+  arena.rewind(mark)
+}
+
+// Whatever a new arena goes through, it refuses a mark just when the end has as many open as the
+// game asked for, and the refusal names that number.
+pub fn max_marks_is_the_limit(
+  capacity: Size,
+  max_marks: u32,
+  steps: [Step],
+  end: End,
+) -> ProofOnly<Bool> {
+  claim result
+
+  var arena = Arena(capacity, max_marks)
+  run(edit arena, steps)
+  spec open = arena.open_marks(end)
+  _ = arena.mark(end) catch refusal {
+    return proof_only(open == max_marks and refusal.max_marks == max_marks)
+  }
+
+  proof_only(open < max_marks)
 }
 
 pub fn writing_stays_inside_its_piece(

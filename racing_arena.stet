@@ -139,10 +139,19 @@ pub unique type Arena { block: List<u8>, track: Stack, scratch: Stack, least_ava
       }
   }
 
+  // An arena's limits stay as they were asked for.
+  claim every pub method except [bytes] {
+    @capacity() == (old self).capacity()
+      and every end: End { @max_marks(end) == (old self).max_marks(end) }
+  }
+
 // Makes an arena with a block of `capacity` bytes, and room for `max_marks` open marks at each end.
 // This is all the memory that it will ever take.
 pub fn Arena.new(capacity: Size, max_marks: u32 = 64) -> Arena {
   claim result.capacity() == capacity and result.available() == capacity
+  claim every end: End {
+    result.max_marks(end) == max_marks and result.open_marks(end) == 0
+  }
 
   Arena {
     block: List.filled(capacity, u8(0)),
@@ -221,6 +230,7 @@ pub inline fn Arena.allocate(edit self, end: End, size: Int, alignment: Int = 1)
   claim @block == old @block
   claim if succeeds { @is_live(result) and @has_issued(result) }
   claim releases_nothing(old self, self)
+  claim every either: End { @open_marks(either) == (old self).open_marks(either) }
 
   if size < 0 { fail :negative_size }
   if alignment < 1 { fail :alignment_below_one }
@@ -256,7 +266,14 @@ pub inline fn Arena.allocate(edit self, end: End, size: Int, alignment: Int = 1)
 // stays open until the end is rewound to it or to an older one.
 pub inline fn Arena.mark(edit self, end: End) -> Mark fails TooManyMarks {
   claim never allocates
-  claim fails == ((old self).stack(end).depth + 1 == (old self).stack(end).scopes.size)
+  claim fails == ((old self).open_marks(end) == @max_marks(end))
+  claim if fails refusal { refusal.max_marks == @max_marks(end) }
+  claim if succeeds {
+    every either: End {
+      @open_marks(either) == (old self).open_marks(either) + if either == end { 1 } else { 0 }
+    }
+  }
+
   claim if succeeds { result.end == end and @is_open(result) } else { identical(self, old self) }
   claim @block == old @block
   claim releases_nothing(old self, self) and @available() == (old self).available()
@@ -373,6 +390,12 @@ inline fn distance_up(offset: Size, alignment: Int) -> Int {
 pub spec fn Arena.is_open(self, mark: Mark) -> Bool {
   @stack(mark.end).is_open(mark.depth, mark.serial)
 }
+
+// How many marks an end has open.
+pub spec fn Arena.open_marks(self, end: End) -> Int { @stack(end).depth }
+
+// How many marks an end may have open at once.
+pub spec fn Arena.max_marks(self, end: End) -> Int { @stack(end).scopes.size - 1 }
 
 // What `is_live` means, without its shortcut.
 spec fn Arena.is_plainly_live(self, piece: Piece) -> Bool {

@@ -149,6 +149,14 @@ test "max_marks limits the marks that are open at one end" {
   for _ in 0..1000 { arena.rewind(arena.mark(:track)) }
 }
 
+test "an end allows 64 open marks unless the game says otherwise" {
+  var arena = Arena(100)
+  for end in End.all {
+    for _ in 0..64 { _ = arena.mark(end) }
+    expect arena.mark(end) fails TooManyMarks { max_marks: 64 }
+  }
+}
+
 test "another arena's mark or piece can't reach past what this one has handed out" {
   end = each(End.all)
   var small = Arena(10, max_marks: 0), large = Arena(100)
