@@ -9,6 +9,16 @@ fn allocate(edit arena: Arena, request: Request) -> Piece {
   arena.allocate(request.end, request.size, request.alignment)
 }
 
+// Takes one step, which may be refused.
+fn attempt(edit arena: Arena, step: Step) {
+  match step {
+    :allocate(request) => _ = allocate(edit arena, request) catch _ { return }
+    :mark(end) => _ = arena.mark(end) catch _ { return }
+    :rewind(mark) => arena.rewind(mark) catch _ { return }
+    :write(piece, byte) => arena.bytes(piece).fill(byte) catch _ { return }
+  }
+}
+
 // Whatever was released or stale before the steps still is after them, and a mark that stays open
 // leads back to the same edge.
 fn run(edit arena: Arena, steps: [Step]) {
@@ -19,12 +29,7 @@ fn run(edit arena: Arena, steps: [Step]) {
     invariant only_released(old arena, arena)
     invariant has_same_limits(old arena, arena)
 
-    match step {
-      :allocate(request) => _ = allocate(edit arena, request) catch _ { continue }
-      :mark(end) => _ = arena.mark(end) catch _ { continue }
-      :rewind(mark) => arena.rewind(mark) catch _ { continue }
-      :write(piece, byte) => arena.bytes(piece).fill(byte) catch _ { continue }
-    }
+    attempt(edit arena, step)
   }
 }
 
@@ -95,6 +100,9 @@ pub fn rewind_releases_newer_pieces_for_good(
   piece = allocate(edit arena, request)
   run(edit arena, steps[1])
   arena.rewind(mark)
+
+  // `run` keeps a piece released if the arena handed it out.
+  prove arena.has_issued(piece) and not arena.is_live(piece)
   run(edit arena, steps[2])
 
   not arena.is_live(piece)
@@ -160,6 +168,27 @@ pub fn max_marks_is_the_limit(
   }
 
   proof_only(open < max_marks)
+}
+
+// The peaks are what a game would get by asking what's in use after every call.
+pub fn peaks_are_the_most_ever_used(
+  capacity: Size,
+  max_marks: u32,
+  steps: [Step],
+  end: End,
+) -> Bool {
+  claim result
+
+  var arena = Arena(capacity, max_marks), most_in_all = 0, most_at_end = 0
+  for step in steps {
+    invariant arena.peak() == most_in_all and arena.peak_of(end) == most_at_end
+
+    attempt(edit arena, step)
+    most_in_all = max(most_in_all, arena.used(:track) + arena.used(:scratch))
+    most_at_end = max(most_at_end, arena.used(end))
+  }
+
+  arena.peak() == most_in_all and arena.peak_of(end) == most_at_end
 }
 
 pub fn writing_stays_inside_its_piece(

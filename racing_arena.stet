@@ -145,10 +145,17 @@ pub unique type Arena { block: List<u8>, track: Stack, scratch: Stack, least_ava
       and every end: End { @max_marks(end) == (old self).max_marks(end) }
   }
 
+  // A peak rises to meet what's in use after each call, and never moves otherwise.
+  claim every pub method except [bytes] {
+    @peak() == max((old self).peak(), @used(:track) + @used(:scratch))
+      and every end: End { @peak_of(end) == max((old self).peak_of(end), @used(end)) }
+  }
+
 // Makes an arena with a block of `capacity` bytes, and room for `max_marks` open marks at each end.
 // This is all the memory that it will ever take.
 pub fn Arena.new(capacity: Size, max_marks: u32 = 64) -> Arena {
   claim result.capacity() == capacity and result.available() == capacity
+  claim result.peak() == 0 and every end: End { result.peak_of(end) == 0 }
   claim every end: End {
     result.max_marks(end) == max_marks and result.open_marks(end) == 0
   }
@@ -171,7 +178,11 @@ inline fn Arena.stack(self, end: End) -> edit Stack {
 pub fn Arena.capacity(self) -> Size { @block.size }
 
 // The bytes between the two ends.
-pub fn Arena.available(self) -> Size { @scratch.edge - @track.edge }
+pub fn Arena.available(self) -> Size {
+  claim result == @capacity() - @used(:track) - @used(:scratch)
+
+  @scratch.edge - @track.edge
+}
 
 // The bytes that one end holds, including those that it skipped to align its pieces.
 pub fn Arena.used(self, end: End) -> Size {
@@ -215,6 +226,11 @@ pub inline fn Arena.allocate(edit self, end: End, size: Int, alignment: Int = 1)
         and old @scratch.edge - (result.offset + size) < alignment
         and identical(@track, old @track)
     }
+  }
+
+  // So what an end has in use reaches from its end of the block to the far side of the new piece.
+  claim if succeeds {
+    @used(end) == if end is :track { result.offset + size } else { @capacity() - result.offset }
   }
 
   // A request is only refused if no aligned run of free bytes could hold it.
