@@ -1,12 +1,39 @@
 // Laws about several calls, which are here only to be proved. Each starts from any arena, and lets
 // any steps happen between its own calls, with any marks and pieces, even stale or made-up ones.
-import ./racing_arena { Arena, End, Mark, Piece }
+import ./racing_arena { Arena, End, Mark, Piece, PieceError }
 
 pub data Request { end: End, size: Int, alignment: Int }
-pub type Step = allocate(Request) | mark(End) | rewind(Mark) | write(Piece, u8)
+pub type Step = allocate(Request) | mark(End) | rewind(Mark) | write(Piece, List<u8>)
 
 fn allocate(edit arena: Arena, request: Request) -> Piece {
   arena.allocate(request.end, request.size, request.alignment)
+}
+
+// Stands for any edit of some lent bytes, since it can leave them with any values.
+fn overwrite(edit bytes: [u8], values: [u8]) {
+  if values.size == bytes.size { bytes.copy_from(values) }
+}
+
+// `bytes` shows a live piece's own part of the block, and refuses every other piece as released.
+pub proof fn bytes_reads_just_a_live_piece(arena: Arena, piece: Piece) {
+  claim if arena.is_live(piece) {
+    arena.bytes(piece) == arena.contents()[piece.offset..piece.offset + piece.size]
+  } else {
+    arena.bytes(piece) fails :released
+  }
+}
+
+// A write through `bytes` lands in its piece, and changes nothing else.
+pub fn write(edit arena: Arena, piece: Piece, values: [u8]) fails PieceError {
+  claim fails == not (old arena).is_live(piece)
+  claim if fails { identical(arena, old arena) }
+  claim if succeeds and values.size == piece.size { arena.bytes(piece) == values }
+  claim arena.has_same_layout(old arena)
+  claim every at, byte in (old arena).contents() {
+    piece.covers(at) or arena.contents()[at] == byte
+  }
+
+  overwrite(edit arena.bytes(piece), values)
 }
 
 // Takes one step, which may be refused.
@@ -15,7 +42,7 @@ fn attempt(edit arena: Arena, step: Step) {
     :allocate(request) => _ = allocate(edit arena, request) catch _ { return }
     :mark(end) => _ = arena.mark(end) catch _ { return }
     :rewind(mark) => arena.rewind(mark) catch _ { return }
-    :write(piece, byte) => arena.bytes(piece).fill(byte) catch _ { return }
+    :write(piece, values) => write(edit arena, piece, values) catch _ { return }
   }
 }
 

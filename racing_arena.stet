@@ -357,7 +357,8 @@ inline fn Arena.holds(self, piece: Piece) -> Bool {
   }
 }
 
-// A live piece's bytes, which can be edited in place if the arena can be.
+// A live piece's bytes, which can be edited in place if the arena can be. A function that lends a
+// place can't have claims, so this one's are in proved.stet.
 pub inline fn Arena.bytes(self, piece: Piece) -> edit [u8] fails PieceError {
   if not @is_live(piece) { fail :released }
   @block[piece.offset..piece.offset + piece.size]
@@ -401,6 +402,20 @@ inline fn distance_up(offset: Size, alignment: Int) -> Int {
 }
 
 // The claims here and in proved.stet are written in terms of these, which are never compiled.
+
+// All of the block's bytes, whether or not they're in use.
+pub spec fn Arena.contents(self) -> [u8] { @block }
+
+// Whether two arenas differ in nothing but the values of their bytes.
+pub spec fn Arena.has_same_layout(self, other: Arena) -> Bool {
+  @block.size == other.block.size
+    and identical(@track, other.track)
+    and identical(@scratch, other.scratch)
+    and @least_available == other.least_available
+}
+
+// Whether one of the piece's bytes is at this offset in the block.
+pub spec fn Piece.covers(self, at: Int) -> Bool { @offset <= at < @offset + @size }
 
 // Whether the end can still be rewound to this mark.
 pub spec fn Arena.is_open(self, mark: Mark) -> Bool {
