@@ -3,7 +3,17 @@
 import ./racing_arena { Arena, End, Mark, Piece, PieceError }
 
 pub data Request { end: End, size: Int, alignment: Int }
-pub type Step = allocate(Request) | mark(End) | rewind(Mark) | write(Piece, List<u8>)
+
+// Two pieces to lend at once, the values to leave in each, and whether the closure then fails.
+pub data Exchange { a: Piece, b: Piece, for_a: List<u8>, for_b: List<u8>, gives_up: Bool }
+pub data GaveUp {}
+
+pub type Step =
+  | allocate(Request)
+  | mark(End)
+  | rewind(Mark)
+  | write(Piece, List<u8>)
+  | exchange(Exchange)
 
 fn allocate(edit arena: Arena, request: Request) -> Piece {
   arena.allocate(request.end, request.size, request.alignment)
@@ -36,6 +46,40 @@ pub fn write(edit arena: Arena, piece: Piece, values: [u8]) fails PieceError {
   overwrite(edit arena.bytes(piece), values)
 }
 
+// `edit_two` lends two pieces just when both are live and they lie apart. The closure sees their
+// bytes in the order that they were named, its writes land in them, and its result or its failure
+// reaches the caller.
+pub fn exchange(edit arena: Arena, both: Exchange) -> (List<u8>, List<u8>)
+    fails PieceError | GaveUp {
+  spec a = both.a
+  spec b = both.b
+  spec are_live = (old arena).is_live(a) and (old arena).is_live(b)
+  spec is_lent = are_live and are_apart(a, b)
+
+  claim (fails PieceError.released) == not are_live
+  claim (fails PieceError.lent_twice) == (are_live and not are_apart(a, b))
+  claim succeeds == (is_lent and not both.gives_up)
+  claim if succeeds {
+    result.0 == (old arena).bytes(a) and result.1 == (old arena).bytes(b)
+  }
+
+  claim if is_lent and both.for_a.size == a.size { arena.bytes(a) == both.for_a }
+  claim if is_lent and both.for_b.size == b.size { arena.bytes(b) == both.for_b }
+  claim if not is_lent { identical(arena, old arena) }
+
+  arena.edit_two(both.a, both.b, (edit first, edit second) => {
+    seen = (copy first, copy second)
+    overwrite(edit first, both.for_a)
+    overwrite(edit second, both.for_b)
+    if both.gives_up { fail GaveUp {} }
+    seen
+  })
+}
+
+spec fn are_apart(a: Piece, b: Piece) -> Bool {
+  a.offset + a.size <= b.offset or b.offset + b.size <= a.offset
+}
+
 // Takes one step, which may be refused.
 fn attempt(edit arena: Arena, step: Step) {
   match step {
@@ -43,6 +87,7 @@ fn attempt(edit arena: Arena, step: Step) {
     :mark(end) => _ = arena.mark(end) catch _ { return }
     :rewind(mark) => arena.rewind(mark) catch _ { return }
     :write(piece, values) => write(edit arena, piece, values) catch _ { return }
+    :exchange(both) => _ = exchange(edit arena, both) catch _ { return }
   }
 }
 
@@ -85,7 +130,7 @@ pub fn live_pieces_never_overlap(
   edit arena: Arena,
   requests: [Request; 2],
   steps: [List<Step>; 2],
-) -> Bool {
+) -> ProofOnly<Bool> {
   claim if succeeds { result }
 
   a = allocate(edit arena, requests[0])
@@ -93,8 +138,7 @@ pub fn live_pieces_never_overlap(
   b = allocate(edit arena, requests[1])
   run(edit arena, steps[1])
 
-  are_apart = a.offset + a.size <= b.offset or b.offset + b.size <= a.offset
-  are_apart or not arena.is_live(a) or not arena.is_live(b)
+  proof_only(are_apart(a, b) or not arena.is_live(a) or not arena.is_live(b))
 }
 
 pub fn rewind_keeps_older_pieces(
@@ -224,7 +268,7 @@ pub fn writing_stays_inside_its_piece(
   other: Piece,
   byte: u8,
 ) -> Bool {
-  require target.offset + target.size <= other.offset or other.offset + other.size <= target.offset
+  proved require are_apart(target, other)
 
   claim if succeeds { result }
 

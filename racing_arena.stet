@@ -371,6 +371,10 @@ pub inline fn Arena.edit_two<R: Any, E>(
   b: Piece,
   f: fn(edit [u8], edit [u8]) -> R fails E,
 ) -> R fails PieceError | E {
+  // These hold even if `f` fails. What it's lent, and when, is claimed in proved.stet.
+  claim @has_same_layout(old self)
+  claim every at, byte in old @block { a.covers(at) or b.covers(at) or @block[at] == byte }
+
   if not (@is_live(a) and @is_live(b)) { fail PieceError.released }
 
   if a.is_before(b) {
