@@ -80,15 +80,24 @@ spec fn are_apart(a: Piece, b: Piece) -> Bool {
   a.offset + a.size <= b.offset or b.offset + b.size <= a.offset
 }
 
-// Takes one step, which may be refused.
-fn attempt(edit arena: Arena, step: Step) {
-  match step {
-    :allocate(request) => _ = allocate(edit arena, request) catch _ { return }
-    :mark(end) => _ = arena.mark(end) catch _ { return }
-    :rewind(mark) => arena.rewind(mark) catch _ { return }
-    :write(piece, values) => write(edit arena, piece, values) catch _ { return }
-    :exchange(both) => _ = exchange(edit arena, both) catch _ { return }
+// Takes one step, which may be refused. Returns the piece that it allocated, if any.
+fn attempt(edit arena: Arena, step: Step) -> Piece? {
+  claim only_released(old arena, arena)
+  claim if result is some(piece) {
+    arena.has_issued(piece) and every other: Piece {
+      if (old arena).is_live(other) { are_apart(other, piece) }
+    }
   }
+
+  match step {
+    :allocate(request) => return allocate(edit arena, request) catch _ { return none }
+    :mark(end) => _ = arena.mark(end) catch _ { return none }
+    :rewind(mark) => arena.rewind(mark) catch _ { return none }
+    :write(piece, values) => write(edit arena, piece, values) catch _ { return none }
+    :exchange(both) => _ = exchange(edit arena, both) catch _ { return none }
+  }
+
+  none
 }
 
 // Whatever was released or stale before the steps still is after them, and a mark that stays open
@@ -101,7 +110,7 @@ fn run(edit arena: Arena, steps: [Step]) {
     invariant only_released(old arena, arena)
     invariant has_same_limits(old arena, arena)
 
-    attempt(edit arena, step)
+    _ = attempt(edit arena, step)
   }
 }
 
@@ -254,7 +263,7 @@ pub fn peaks_are_the_most_ever_used(
   for step in steps {
     invariant arena.peak() == most_in_all and arena.peak_of(end) == most_at_end
 
-    attempt(edit arena, step)
+    _ = attempt(edit arena, step)
     most_in_all = max(most_in_all, arena.used(:track) + arena.used(:scratch))
     most_at_end = max(most_at_end, arena.used(end))
   }
@@ -275,4 +284,45 @@ pub fn writing_stays_inside_its_piece(
   before = copy arena.bytes(other)
   arena.bytes(target).fill(byte)
   arena.bytes(other) == before
+}
+
+// Rule 5, from the game's side. A live piece holds what was put in it, whatever is done with every
+// other piece that the arena has handed out, live or released, and with any mark at all.
+pub fn only_its_holder_changes_a_piece(
+  capacity: Size,
+  max_marks: u32,
+  request: Request,
+  steps: [List<Step>; 2],
+) -> Bool {
+  claim if succeeds { result }
+
+  var arena = Arena(capacity, max_marks), others = List<Piece>()
+  for step in steps[0] {
+    invariant every other in others { arena.has_issued(other) }
+
+    play(edit arena, edit others, step)
+  }
+
+  piece = allocate(edit arena, request)
+  values = copy arena.bytes(piece)
+  for step in steps[1] {
+    invariant arena.has_issued(piece)
+    invariant every other in others { arena.has_issued(other) }
+    invariant if arena.is_live(piece) {
+      every other in others { are_apart(piece, other) or not arena.is_live(other) }
+    }
+
+    invariant if arena.is_live(piece) { arena.bytes(piece) == values }
+
+    play(edit arena, edit others, step)
+  }
+
+  not arena.is_live(piece) or arena.bytes(piece) == values
+}
+
+// Takes a step as a game would, which can only write to pieces that it was given.
+fn play(edit arena: Arena, edit held: List<Piece>, step: Step) {
+  if step is :write(piece, _) and not held.has(piece) { return }
+  if step is :exchange(both) and not (held.has(both.a) and held.has(both.b)) { return }
+  if attempt(edit arena, step) is some(piece) { held.push(piece) }
 }
