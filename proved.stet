@@ -168,6 +168,23 @@ pub fn rewind_keeps_older_pieces(
   arena.is_live(piece) == was_live
 }
 
+pub fn rewind_keeps_older_marks(
+  edit arena: Arena,
+  ends: [End; 2],
+  steps: [List<Step>; 2],
+) -> ProofOnly<Bool> {
+  claim if succeeds { result }
+
+  older = arena.mark(ends[0])
+  run(edit arena, steps[0])
+  newer = arena.mark(ends[1])
+  run(edit arena, steps[1])
+
+  spec was_open = arena.is_open(older)
+  arena.rewind(newer)
+  proof_only(arena.is_open(older) == was_open)
+}
+
 pub fn rewind_releases_newer_pieces_for_good(
   edit arena: Arena,
   request: Request,
