@@ -209,6 +209,12 @@ test "one piece can't be lent twice" {
   expect arena.edit_two(piece, piece, (edit _, edit _) => 0) fails :lent_twice
 }
 
+test "an empty piece has no bytes to lend twice" {
+  var arena = Arena(8)
+  empty = arena.allocate(each(End.all), 0)
+  expect arena.edit_two(empty, empty, (edit a, edit b) => a.size + b.size) == 0
+}
+
 test "the peak is the most that was in use at one time, with its padding" {
   var arena = Arena(100)
   frame = arena.mark(:scratch)
