@@ -1,0 +1,49 @@
+#!/bin/sh
+# The proofs take it that a game gets its pieces from `allocate`, and only touches bytes while
+# they're lent. This checks that a game which goes around that doesn't compile.
+set -e
+
+mkdir -p tmp
+folder=$(mktemp -d tmp/misuse_XXXXXX)
+trap 'rm -r "$folder"' EXIT
+
+# Checks a game that ends with the given lines.
+check() {
+  {
+    cat <<'END'
+import racing_arena { Arena }
+
+fn main() {
+  var arena = Arena(8)
+  var frame = arena.mark(:scratch), piece = arena.allocate(:scratch, 4)
+END
+    printf '  %s\n' "$@"
+    echo '}'
+  } > "$folder/game.stet"
+
+  stet check "$folder/game.stet" > "$folder/report" 2>&1
+}
+
+refused() {
+  code=$1
+  shift
+  if check "$@" || ! grep -q "error: $code:" "$folder/report"; then
+    echo "This should have been refused with $code: $*"
+    cat "$folder/report"
+    exit 1
+  fi
+}
+
+# The same game compiles when it keeps to the rules.
+check 'edit bytes = arena.bytes(piece)' 'bytes.fill(1)' 'arena.rewind(frame)' ||
+  { cat "$folder/report"; exit 1; }
+
+refused borrow-conflict 'edit bytes = arena.bytes(piece)' 'arena.rewind(frame)' 'bytes.fill(1)'
+refused edit-overlap 'arena.edit_two(piece, piece, (edit _, edit _) => arena.rewind(frame))'
+refused use-after-move 'var twin = arena' 'twin.rewind(frame)' 'arena.rewind(frame)'
+refused private-field 'arena.block.fill(1)'
+
+for field in piece.end piece.offset piece.size piece.depth piece.serial \
+    frame.end frame.depth frame.serial; do
+  refused private-field "$field = $field"
+done
