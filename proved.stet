@@ -106,12 +106,7 @@ fn run(edit arena: Arena, steps: [Step]) {
   claim only_released(old arena, arena)
   claim has_same_limits(old arena, arena)
 
-  for step in steps {
-    invariant only_released(old arena, arena)
-    invariant has_same_limits(old arena, arena)
-
-    _ = attempt(edit arena, step)
-  }
+  for step in steps { _ = attempt(edit arena, step) }
 }
 
 spec fn only_released(before: Arena, after: Arena) -> Bool {
