@@ -10,9 +10,12 @@
 4. A request that fits is granted. One that doesn't, however absurd, is refused and changes nothing.
 5. A stale mark or a released piece can't be used to damage live pieces.
 6. Allocating and rewinding take constant time, and no memory beyond what the arena got when it was made.
+7. `peak` and `peak_of` are exactly the most that was ever in use, since a game sizes its block by them.
 
 ## Other rules
 - An empty piece is granted like any other, so it's aligned, and its padding has to fit.
+- An empty piece has no bytes to lend twice, so `edit_two` accepts it as both of its pieces.
+- What `edit_two`'s closure has written stays written if the closure then fails.
 - Offset 0 suits every alignment. So while the track is empty, a scratch piece with a huge alignment lands there, and its padding takes the rest of the block.
 - A mark takes none of the block. One that's never rewound counts toward `max_marks` until its end is rewound to an older mark.
 - A piece allocated while its end has no open mark lasts as long as the arena.

@@ -37,6 +37,8 @@ fn main() {
 
 Use a piece or a mark only with the arena that it came from. Another arena may take it for one of its own.
 
+To size a block, run the race in a roomy one whose size is a multiple of all your alignments, and round `peak()` up to such a multiple too. The same race fits in that.
+
 ## The demo
 demo/main.stet runs a race of 100,000 frames, with 360 requests in each, in a block of 128 KiB. It takes about a quarter of a second.
 
@@ -50,15 +52,42 @@ bench/main.stet runs 1,000,000 frames, with 400 requests in each, beside a track
 An alignment that's a power of two is quickest, and so is a piece from scratch's newest open mark. A Piece takes 32 bytes.
 
 ## What's proved
-These hold for any sizes and alignments. The ones about several calls are in proved.stet, and allow any allocations, marks, rewinds and writes in between.
+These hold for any sizes and alignments. The ones about several calls are in proved.stet, and allow any allocations, marks, rewinds and writes in between, through `bytes` or `edit_two`.
+
+**Allocating**
 - Two live pieces never overlap. Each lies inside the block, has the size that was asked for, and is aligned as asked.
 - A request with a size of 0 or more and an alignment of 1 or more is granted exactly when it fits between the two ends, and skips less than one alignment of padding.
-- A refused `allocate`, `mark` or `rewind` changes nothing, and none of those calls ever changes a byte of the block.
-- A rewind leaves the other end, older pieces and older marks as they were. It gives back every byte taken at its end since the mark, and the pieces that it releases never become live again.
+- A refusal gives the first reason that applies, of `:negative_size`, `:alignment_below_one` and `:no_room`.
+
+**Marks**
+- A rewind leaves the other end, older pieces and older marks as they were. It gives back every byte and every mark taken at its end since the mark, and the pieces that it releases never become live again.
 - A rewind to an open mark always works, and a mark that was used up is refused for good.
-- Filling one piece through `bytes` leaves the other live pieces' bytes alone.
+- A mark is refused exactly when its end has as many open as the `max_marks` that the arena was made with, and the refusal names that number.
+
+**Bytes**
+- `bytes` lends exactly a live piece's own bytes, and refuses any other piece as `:released`.
+- `edit_two` lends exactly the two pieces' own bytes, in the order that they were named, and passes on the closure's result or failure. It refuses with `:released` exactly when one of them isn't live, and with `:lent_twice` exactly when both are and they overlap.
+- A write through either call changes nothing outside the pieces that were lent, and a refused call changes nothing at all.
+- A live piece keeps its bytes, whatever is done with the arena's other pieces, live or released, and with any mark.
+
+**Usage**
+- `peak()` and `peak_of(end)` are exactly the most that was ever in use, in all and at that end. The capacity never changes, and is what's available plus what the two ends use.
+
+**Every call**
+- A refused `allocate`, `mark` or `rewind` changes nothing, and none of those calls ever changes a byte of the block.
 - `allocate`, `mark` and `rewind` never use the heap.
-- No index or sum in the package goes out of range, apart from the count of an end's marks, which would take 2^56 of them.
+- No index or sum in the package goes out of range, apart from the count of an end's marks, which would take 2^56 of them and is checked at run time.
+
+### Where the proofs stop
+- A piece from another arena may pass for a live one, and a write through it can then damage this arena's pieces. It still can't reach outside the block.
+- `edit_two` is proved for a closure that reads both pieces, leaves any values in them, and then returns or fails. Your own closure isn't part of the proof.
+- Nothing is proved about a call of `Arena.new` that can't get its memory.
 
 ## What's only tested
-That those three calls take constant time (they have no loops), the peaks, which reason a refusal gives, that `max_marks` is the exact limit, which bytes `bytes` and `edit_two` lend, and that they refuse a released piece. tests/model.tests compares all of the calls but `edit_two` with a plain model. tests/same_answers.tests compares the calls, `edit_two` included, with the arena as it was before it was tuned, and mixes in another arena's pieces and marks. The scripts in test/ run the demo's and the benchmark's whole races.
+- **Time.** `allocate`, `mark` and `rewind` have no loops. A test runs them on large pieces with 100,000 marks open, but doesn't time one rewind past many marks. The scripts in test/ run the demo's and the benchmark's whole races.
+- **Sizing a block by its peak,** as described above (tests/sizing.tests).
+- **What a game can't write.** It doesn't compile if it edits a piece's or a mark's fields, copies an arena, or keeps lent bytes past a rewind (test/misuse.sh).
+- **The refusals' wording,** and the default of 64 for `max_marks`.
+- **That the tuning changed no answer.** tests/same_answers.tests compares the calls with the arena as it was before it was tuned, and mixes in another arena's pieces and marks.
+
+tests/model.tests also compares the calls with a plain model that shares no code with the arena. The figures for speed and memory were measured by hand, and nothing checks them.

@@ -1,5 +1,6 @@
-// Laws about several calls, which are here only to be proved. Each starts from any arena, and lets
-// any steps happen between its own calls, with any marks and pieces, even stale or made-up ones.
+// Laws about lending bytes and about several calls, which are here only to be proved. Most start
+// from any arena, and let any steps happen between their own calls, with any marks and pieces, even
+// stale or made-up ones.
 import ./racing_arena { Arena, End, Mark, Piece, PieceError }
 
 pub data Request { end: End, size: Int, alignment: Int }
