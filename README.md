@@ -74,6 +74,7 @@ These hold for any sizes and alignments. The ones about several calls are in pro
 - `peak()` and `peak_of(end)` are exactly the most that was ever in use, in all and at that end. The capacity never changes, and is what's available plus what the two ends use.
 
 **Every call**
+- Every call returns or is refused. None panics or loops forever, in any run of up to 2^56 calls from `Arena.new`.
 - A refused `allocate`, `mark` or `rewind` changes nothing, and none of those calls ever changes a byte of the block.
 - `allocate`, `mark` and `rewind` never use the heap.
 - No index or sum in the package goes out of range, apart from the count of an end's marks, which would take 2^56 of them and is checked at run time.

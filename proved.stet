@@ -339,3 +339,15 @@ fn play(edit arena: Arena, edit held: List<Piece>, step: Step) {
   if step is :exchange(both) and not (held.has(both.a) and held.has(both.b)) { return }
   if attempt(edit arena, step) is some(piece) { held.push(piece) }
 }
+
+// The other claims are about calls that return, so a call that stopped the game would meet them
+// all. This starts from a new arena, since a list of steps is too short to overflow a mark's count.
+pub fn every_call_returns(capacity: Size, max_marks: u32, steps: [Step], end: End, piece: Piece) {
+  claim never panics
+  claim terminates
+
+  var arena = Arena(capacity, max_marks)
+  run(edit arena, steps)
+  _ = (arena.capacity(), arena.available(), arena.used(end), arena.peak(), arena.peak_of(end))
+  _ = arena.is_live(piece)
+}
