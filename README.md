@@ -82,6 +82,7 @@ These hold for any sizes and alignments. The ones about several calls are in pro
 ### Where the proofs stop
 - A piece from another arena may pass for a live one, and a write through it can then damage this arena's pieces. It still can't reach outside the block.
 - `edit_two` is proved for a closure that reads both pieces, leaves any values in them, and then returns or fails. Your own closure isn't part of the proof.
+- A method that's added later has to keep the limits and the peaks, leave the block's bytes alone, and revive no piece or mark. The other laws only cover it once it's added to proved.stet's `Step`.
 - Nothing is proved about a call of `Arena.new` that can't get its memory.
 
 ## What's only tested

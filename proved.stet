@@ -1,7 +1,7 @@
 // Laws about lending bytes and about several calls, which are here only to be proved. Most start
 // from any arena, and let any steps happen between their own calls, with any marks and pieces, even
 // stale or made-up ones.
-import ./racing_arena { Arena, End, Mark, Piece, PieceError }
+import ./racing_arena { Arena, End, Mark, Piece, PieceError, only_released }
 
 pub data Request { end: End, size: Int, alignment: Int }
 
@@ -108,22 +108,6 @@ fn run(edit arena: Arena, steps: [Step]) {
   claim has_same_limits(old arena, arena)
 
   for step in steps { _ = attempt(edit arena, step) }
-}
-
-spec fn only_released(before: Arena, after: Arena) -> Bool {
-  (every piece: Piece {
-    if before.has_issued(piece) {
-      after.has_issued(piece) and if after.is_live(piece) { before.is_live(piece) }
-    }
-  })
-    and every mark: Mark {
-      if before.has_made(mark) {
-        after.has_made(mark)
-          and if after.is_open(mark) {
-            before.is_open(mark) and after.used_at(mark) == before.used_at(mark)
-          }
-      }
-    }
 }
 
 spec fn has_same_limits(before: Arena, after: Arena) -> Bool {

@@ -145,6 +145,12 @@ pub unique type Arena { block: List<u8>, track: Stack, scratch: Stack, least_ava
       and every end: End { @max_marks(end) == (old self).max_marks(end) }
   }
 
+  // No call brings a released piece or a stale mark back, or leaves one that a later call could.
+  claim every pub method except [bytes] { only_released(old self, self) }
+
+  // Only the game writes to the block, through the bytes that it's lent.
+  claim every pub method except [bytes, edit_two] { @block == old @block }
+
   // A peak rises to meet what's in use after each call, and never moves otherwise.
   claim every pub method except [bytes] {
     @peak() == max((old self).peak(), @used(:track) + @used(:scratch))
@@ -243,7 +249,6 @@ pub inline fn Arena.allocate(edit self, end: End, size: Int, alignment: Int = 1)
   claim (fails :alignment_below_one) == (size >= 0 and alignment < 1)
 
   claim if fails { identical(self, old self) }
-  claim @block == old @block
   claim if succeeds { @is_live(result) and @has_issued(result) }
   claim releases_nothing(old self, self)
   claim every either: End { @open_marks(either) == (old self).open_marks(either) }
@@ -291,7 +296,6 @@ pub inline fn Arena.mark(edit self, end: End) -> Mark fails TooManyMarks {
   }
 
   claim if succeeds { result.end == end and @is_open(result) } else { identical(self, old self) }
-  claim @block == old @block
   claim releases_nothing(old self, self) and @available() == (old self).available()
 
   edit stack = @stack(end)
@@ -310,7 +314,6 @@ pub inline fn Arena.rewind(edit self, mark: Mark) fails StaleMark {
   claim never allocates
   claim fails == not (old self).is_open(mark)
   claim if fails { identical(self, old self) }
-  claim @block == old @block
   claim match mark.end {
     :track => identical(@scratch, old @scratch)
     :scratch => identical(@track, old @track)
@@ -467,6 +470,24 @@ pub spec fn Arena.used_at(self, mark: Mark) -> Int {
   if not @is_open(mark) { return 0 }
   edge = @stack(mark.end).scopes[mark.depth].edge_at_start
   if mark.end is :track { edge } else { @block.size - edge }
+}
+
+// Whether all that was released or stale before still is, and each mark that's still open leads
+// back to the same edge.
+pub spec fn only_released(before: Arena, after: Arena) -> Bool {
+  (every piece: Piece {
+    if before.has_issued(piece) {
+      after.has_issued(piece) and if after.is_live(piece) { before.is_live(piece) }
+    }
+  })
+    and every mark: Mark {
+      if before.has_made(mark) {
+        after.has_made(mark)
+          and if after.is_open(mark) {
+            before.is_open(mark) and after.used_at(mark) == before.used_at(mark)
+          }
+      }
+    }
 }
 
 spec fn releases_nothing(before: Arena, after: Arena) -> Bool {
