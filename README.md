@@ -76,7 +76,7 @@ These hold for any sizes and alignments. The ones about several calls are in pro
 **Every call**
 - Every call returns or is refused. None panics or loops forever, in any run of up to 2^56 calls from `Arena.new`.
 - A refused `allocate`, `mark` or `rewind` changes nothing, and none of those calls ever changes a byte of the block.
-- `allocate`, `mark` and `rewind` never use the heap.
+- `allocate`, `mark`, `rewind`, `bytes` and `edit_two` never use the heap, unless your closure does.
 - No index or sum in the package goes out of range, apart from the count of an end's marks, which would take 2^56 of them and is checked at run time.
 
 ### Where the proofs stop

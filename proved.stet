@@ -77,6 +77,14 @@ pub fn exchange(edit arena: Arena, both: Exchange) -> (List<u8>, List<u8>)
   })
 }
 
+// Lending is done in place, so a race needs no memory beyond what `Arena.new` took.
+pub fn lending_never_allocates(edit arena: Arena, a: Piece, b: Piece, values: [u8]) {
+  claim never allocates
+
+  write(edit arena, a, values)
+  arena.edit_two(a, b, (edit first, edit second) => overwrite(edit first, second))
+}
+
 spec fn are_apart(a: Piece, b: Piece) -> Bool {
   a.offset + a.size <= b.offset or b.offset + b.size <= a.offset
 }
