@@ -86,7 +86,7 @@ These hold for any sizes and alignments. The ones about several calls are in pro
 - Nothing is proved about a call of `Arena.new` that can't get its memory.
 
 ## What's only tested
-- **Time.** `allocate`, `mark` and `rewind` have no loops. A test runs them on large pieces with 100,000 marks open, but doesn't time one rewind past many marks. The scripts in test/ run the demo's and the benchmark's whole races.
+- **Time.** `allocate`, `mark` and `rewind` have no loops. A test runs them on large pieces with 100,000 marks open, and test/deep_rewind.sh times one rewind past 2,000,000 marks. Two more scripts run the demo's and the benchmark's whole races.
 - **Sizing a block by its peak,** as described above (tests/sizing.tests).
 - **What a game can't write.** It doesn't compile if it edits a piece's or a mark's fields, copies an arena, or keeps lent bytes past a rewind (test/misuse.sh).
 - **The refusals' wording,** and the default of 64 for `max_marks`.
