@@ -3,19 +3,19 @@
 import racing_arena { Arena, End, Mark }
 import random
 
-const largest_alignment = 16
+// A request picks one of these alignments. The first five are powers of two.
+const alignments = [1, 2, 4, 8, 16, 3, 12, 5]
 
-// A request's alignment is 1 << Shift, so it divides `largest_alignment`.
-type Shift = Int where 0 <= it <= 4
-type Step = allocate(End, u8, Shift) | mark(End) | rewind(End)
+type Pick = Int where 0 <= it < 8
+type Step = allocate(End, u8, Pick) | mark(End) | rewind(End)
 
 // Returns the race's peak, or none if a request didn't fit.
 fn peak_in(capacity: Size, steps: [Step]) -> Size? {
   var arena = Arena(capacity, max_marks: u32(steps.size)), open: [List<Mark>; 2] = [[], []]
   for step in steps {
     match step {
-      :allocate(end, size, shift) => {
-        _ = arena.allocate(end, size, 1 << shift) catch :no_room { return none }
+      :allocate(end, size, pick) => {
+        _ = arena.allocate(end, size, alignments[pick]) catch :no_room { return none }
       }
       :mark(end) => open[Int(end)].push(arena.mark(end))
       :rewind(end) => if open[Int(end)].pop() is some(mark) { arena.rewind(mark) }
@@ -25,12 +25,25 @@ fn peak_in(capacity: Size, steps: [Step]) -> Size? {
   arena.peak()
 }
 
+// The least multiple of all the alignments that a race asks for.
+fn common_multiple(steps: [Step]) -> Int {
+  var multiple = 1
+  for step in steps {
+    if step is :allocate(_, _, pick) {
+      multiple *= alignments[pick] / multiple.gcd(alignments[pick])
+    }
+  }
+
+  multiple
+}
+
 fn expect_peak_sizes_the_block(steps: [Step]) {
-  roomy = steps.size * (256 + largest_alignment)
+  multiple = common_multiple(steps)
+  roomy = (steps.size * (256 + multiple)).round_up(multiple)
   peak = peak_in(roomy, steps) else panic("the block has room for every request at once")
-  needed = peak.round_up(largest_alignment)
+  needed = peak.round_up(multiple)
   expect peak_in(needed, steps) == peak
-  if needed > 0 { expect peak_in(needed - largest_alignment, steps) is none }
+  if needed > 0 { expect peak_in(needed - multiple, steps) is none }
 }
 
 test "a race fits in its peak rounded up to its alignments, and no less" (steps: List<Step>) {
@@ -40,12 +53,13 @@ test "a race fits in its peak rounded up to its alignments, and no less" (steps:
 // Generated lists are short, so their peak seldom comes before a rewind.
 test "a long race fits in its peak rounded up, too" {
   var rng = random.new(each(1..=20))
+  picks = each(5, alignments.size)
   steps = List.filled_by(300, _ => {
     end = End.all[rng.below(2)]
     match rng.below(6) {
       0 => Step.mark(end)
       1 | 2 => Step.rewind(end)
-      else => Step.allocate(end, u8(rng.below(256)), rng.below(5))
+      else => Step.allocate(end, u8(rng.below(256)), rng.below(picks))
     }
   })
 
