@@ -35,7 +35,7 @@ fn main() {
 | `capacity()`, `available()`, `used(end)` | Count bytes. Padding counts as used. |
 | `peak()`, `peak_of(end)` | The most that was ever in use at once, in all or at one end. |
 
-Use a piece or a mark only with the arena that it came from. Another arena may take it for one of its own.
+Use a piece or a mark only with the arena that it came from. Another arena may take it for one of its own, and is likely to if it's used the same way. So don't make a new arena for the next race. Mark both ends before you load the track, and rewind to those marks when the race is over. Whatever the game kept from that race is then refused.
 
 To size a block, run the race in a roomy one whose size is a multiple of all your alignments, and round `peak()` up to such a multiple too. The same race fits in that.
 
@@ -80,7 +80,7 @@ These hold for any sizes and alignments. The ones about several calls are in pro
 - No index or sum in the package goes out of range, apart from the count of an end's marks, which would take 2^56 of them and is checked at run time.
 
 ### Where the proofs stop
-- A piece from another arena may pass for a live one, and a write through it can then damage this arena's pieces. It still can't reach outside the block.
+- The proofs are about one arena. A piece from another, even a released one, may pass for a live one, and a write through it can then damage this arena's pieces. It still can't reach outside the block. A mark from another, even a stale one, may pass for an open one, and a rewind to it then releases this arena's pieces.
 - `edit_two` is proved for a closure that reads both pieces, leaves any values in them, and then returns or fails. Your own closure isn't part of the proof.
 - A method that's added later has to keep the limits and the peaks, leave the block's bytes alone, and revive no piece or mark. The other laws only cover it once it's added to proved.stet's `Step`.
 - Nothing is proved about a call of `Arena.new` that can't get its memory.

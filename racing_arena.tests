@@ -164,6 +164,23 @@ test "another arena's mark or piece can't reach past what this one has handed ou
   expect small.rewind(large.mark(end)) fails StaleMark {}
 }
 
+// This is README.md's way to start again. With a new arena, the old piece and marks would all work.
+test "a game that rewinds both ends between races has the last race's pieces and marks refused" {
+  end = each(End.all)
+  var arena = Arena(100)
+  first_race = End.all.map(either => arena.mark(either))
+  released = arena.allocate(end, 4)
+  for mark in first_race { arena.rewind(mark) }
+  expect arena.available() == 100
+
+  for either in End.all { _ = arena.mark(either) }
+  successor = arena.allocate(end, 4)
+  expect successor.offset == released.offset
+  expect arena.bytes(released) fails :released
+  for mark in first_race { expect arena.rewind(mark) fails StaleMark {} }
+  expect arena.is_live(successor)
+}
+
 test "a piece's bytes are its own part of the block" {
   var arena = Arena(8)
   corner = arena.allocate(:track, 2)
