@@ -1,7 +1,7 @@
 // Laws about lending bytes and about several calls, which are here only to be proved. Most start
 // from any arena, and let any steps happen between their own calls, with any marks and pieces, even
 // stale or made-up ones.
-import ./racing_arena { Arena, End, Mark, Piece, PieceError, only_released }
+import ./racing_arena { Arena, End, Mark, Piece, PieceError, Refusal, TooManyMarks, only_released }
 
 pub data Request { end: End, size: Int, alignment: Int }
 
@@ -235,8 +235,8 @@ pub fn rewind_gives_back_its_marks(edit arena: Arena, end: End, steps: [Step]) {
   arena.rewind(mark)
 }
 
-// Whatever a new arena goes through, it refuses a mark just when the end has as many open as the
-// game asked for, and the refusal names that number.
+// Whatever a new arena goes through, it refuses a mark at an end that isn't busy just when the end
+// has as many open as the game asked for, and the refusal names that number.
 pub fn max_marks_is_the_limit(
   capacity: Size,
   max_marks: u32,
@@ -249,7 +249,10 @@ pub fn max_marks_is_the_limit(
   run(edit arena, steps)
   spec open = arena.open_marks(end)
   _ = arena.mark(end) catch refusal {
-    return proof_only(open == max_marks and refusal.max_marks == max_marks)
+    return match refusal {
+      TooManyMarks(limit) => proof_only(open == max_marks and limit.max_marks == max_marks)
+      Refusal(_) => proof_only(arena.is_busy(end))
+    }
   }
 
   proof_only(open < max_marks)

@@ -23,14 +23,20 @@ Piece is Equal
 // Whether this piece ends before the other one starts.
 pub fn Piece.is_before(self, other: Piece) -> Bool { @offset + @size <= other.offset }
 
+// A piece whose size isn't known yet. The arena keeps its offset and size, so no copy of this can
+// be out of date. The number says which of its end's growing pieces it is.
+pub type GrowingPiece { pub readonly end: End, number: Size }
+
+GrowingPiece is Equal
+
 // A point that one end can be rewound to. It names the scope that it opened, and holds no offset,
 // so even a misused mark can't move an end to the middle of a piece.
 pub type Mark { pub readonly end: End, depth: u32, serial: Int } where depth >= 1
 
 Mark is Equal
 
-// Why `allocate` refused a request.
-pub type Refusal = negative_size | alignment_below_one | no_room
+// Why a request was refused. A mark can be refused as `:busy` too.
+pub type Refusal = negative_size | alignment_below_one | no_room | busy
 
 Refusal is Shown {
   fn text(self) -> Text {
@@ -38,6 +44,7 @@ Refusal is Shown {
       :negative_size => "a piece's size can't be negative"
       :alignment_below_one => "a piece's alignment has to be at least 1"
       :no_room => "the piece doesn't fit between the arena's two ends"
+      :busy => "this end has a growing piece that isn't finished or cancelled yet"
     }
   }
 }
@@ -58,7 +65,7 @@ StaleMark is Shown {
   fn text(self) -> Text { "the arena was already rewound to this mark or past it" }
 }
 
-// Why a piece's bytes weren't lent.
+// Why a piece couldn't be used.
 pub type PieceError = released | lent_twice
 
 PieceError is Shown {
@@ -77,9 +84,14 @@ type Scope { serial: Int, edge_at_start: Size }
 // The track's serials are even and scratch's are odd, so comparing two also compares their ends.
 inline fn serial_for(end: End, marks_made: Size) -> Int { 2 * marks_made + Int(end) }
 
+// An open growing piece, with the ordinary piece that it would be if it were finished now. The game
+// mustn't get that piece any sooner, since it could pass for live after its bytes were given back.
+type Growth { piece: Piece, alignment: Int, edge_at_start: Size } where alignment >= 1
+
 // The bookkeeping for one end. Its edge is the offset where its bytes meet the free ones. The open
 // scopes are `scopes[..=depth]`, and the first of them has no mark and never closes. Nearly every
-// call needs the innermost one's serial, so `serial` is a copy of it.
+// call needs the innermost one's serial, so `serial` is a copy of it. An open growing piece is
+// always the last that was started, and nothing lies between it and the edge.
 type Stack {
   edge: Size,
   scopes: List<Scope>,
@@ -87,6 +99,8 @@ type Stack {
   serial: Int,
   marks_made: Size = 0,
   farthest_edge: Size,
+  growth: Growth? = none,
+  growths_started: Size = 0,
 } where depth < scopes.size <= 1 << 32
   claim @serial == @scopes[@depth].serial
 
@@ -115,9 +129,8 @@ inline fn Stack.piece(self, end: End, offset: Size, size: Size) -> Piece {
   Piece { end, offset, size, depth: @depth, serial: @serial }
 }
 
-// An arena is unique so that passing it around can never copy the block. Usage only falls in
-// `rewind`, so that's where `least_available` and each `farthest_edge` are recorded, and allocating
-// doesn't pay for them.
+// An arena is unique so that passing it around can never copy the block. `least_available` and each
+// `farthest_edge` are only recorded before usage falls, so allocating doesn't pay for them.
 pub unique type Arena { block: List<u8>, track: Stack, scratch: Stack, least_available: Int }
   claim @track.edge <= @scratch.edge <= @block.size
   claim 0 <= @least_available <= @block.size
@@ -209,6 +222,16 @@ pub fn Arena.peak_of(self, end: End) -> Size {
   }
 }
 
+// Has to come before anything that may give some of an end's bytes back.
+inline fn Arena.record_peaks(edit self, end: End) {
+  @least_available = min(@least_available, @scratch.edge - @track.edge)
+  edit stack = @stack(end)
+  stack.farthest_edge = match end {
+    :track => max(stack.farthest_edge, stack.edge)
+    :scratch => min(stack.farthest_edge, stack.edge)
+  }
+}
+
 // Hands out `size` bytes at a multiple of `alignment`, as close to the given end as they can be.
 // The bytes aren't cleared. A request that's refused changes nothing.
 pub inline fn Arena.allocate(edit self, end: End, size: Int, alignment: Int = 1) -> Piece
@@ -239,14 +262,15 @@ pub inline fn Arena.allocate(edit self, end: End, size: Int, alignment: Int = 1)
     @used(end) == if end is :track { result.offset + size } else { @capacity() - result.offset }
   }
 
-  // A request is only refused if no aligned run of free bytes could hold it.
-  claim if fails and size >= 0 and alignment >= 1 {
+  // A request is only refused for room if no aligned run of free bytes could hold it.
+  claim if fails :no_room {
     every offset in @track.edge..=@scratch.edge - size { offset % alignment != 0 }
   }
 
-  // A request that makes no sense is refused as that, and never for lack of room.
+  // A request that makes no sense, or whose end is busy, is never refused for lack of room.
   claim (fails :negative_size) == (size < 0)
   claim (fails :alignment_below_one) == (size >= 0 and alignment < 1)
+  claim (fails :busy) == (size >= 0 and alignment >= 1 and (old self).is_busy(end))
 
   claim if fails { identical(self, old self) }
   claim if succeeds { @is_live(result) and @has_issued(result) }
@@ -255,6 +279,7 @@ pub inline fn Arena.allocate(edit self, end: End, size: Int, alignment: Int = 1)
 
   if size < 0 { fail :negative_size }
   if alignment < 1 { fail :alignment_below_one }
+  if @stack(end).growth is not none { fail :busy }
 
   offset = match end {
     :track => {
@@ -285,10 +310,12 @@ pub inline fn Arena.allocate(edit self, end: End, size: Int, alignment: Int = 1)
 
 // Marks one end, so that `rewind` can release whatever is allocated there from now on. The mark
 // stays open until the end is rewound to it or to an older one.
-pub inline fn Arena.mark(edit self, end: End) -> Mark fails TooManyMarks {
+pub inline fn Arena.mark(edit self, end: End) -> Mark fails Refusal | TooManyMarks {
   claim never allocates
-  claim fails == ((old self).open_marks(end) == @max_marks(end))
-  claim if fails refusal { refusal.max_marks == @max_marks(end) }
+  claim fails == ((old self).is_busy(end) or (old self).open_marks(end) == @max_marks(end))
+  claim (fails Refusal.busy) == (old self).is_busy(end)
+  claim if fails Refusal(refusal) { refusal is :busy }
+  claim if fails TooManyMarks(refusal) { refusal.max_marks == @max_marks(end) }
   claim if succeeds {
     every either: End {
       @open_marks(either) == (old self).open_marks(either) + if either == end { 1 } else { 0 }
@@ -299,6 +326,7 @@ pub inline fn Arena.mark(edit self, end: End) -> Mark fails TooManyMarks {
   claim releases_nothing(old self, self) and @available() == (old self).available()
 
   edit stack = @stack(end)
+  if stack.growth is not none { fail Refusal.busy }
   if stack.depth == stack.scopes.size - 1 { fail TooManyMarks { max_marks: stack.depth } }
 
   stack.depth += 1
@@ -308,8 +336,9 @@ pub inline fn Arena.mark(edit self, end: End) -> Mark fails TooManyMarks {
   Mark { end, depth: stack.depth, serial: stack.serial }
 }
 
-// Releases every piece that the mark's end has handed out since the mark. That uses up the mark,
-// and any later ones at its end. A stale mark is refused, and changes nothing.
+// Releases every piece that the mark's end has handed out since the mark, including an open growing
+// piece. That uses up the mark, and any later ones at its end. A stale mark is refused, and changes
+// nothing.
 pub inline fn Arena.rewind(edit self, mark: Mark) fails StaleMark {
   claim never allocates
   claim fails == not (old self).is_open(mark)
@@ -325,16 +354,60 @@ pub inline fn Arena.rewind(edit self, mark: Mark) fails StaleMark {
 
   if not @stack(mark.end).is_open(mark.depth, mark.serial) { fail StaleMark {} }
 
-  @least_available = min(@least_available, @scratch.edge - @track.edge)
+  @record_peaks(mark.end)
   edit stack = @stack(mark.end)
-  stack.farthest_edge = match mark.end {
-    :track => max(stack.farthest_edge, stack.edge)
-    :scratch => min(stack.farthest_edge, stack.edge)
-  }
-
+  stack.growth = none
   stack.edge = stack.scopes[mark.depth].edge_at_start
   stack.depth = mark.depth - 1
   stack.serial = stack.scopes[stack.depth].serial
+}
+
+// Opens a growing piece, which is placed or refused just as `allocate` would. Its end is then busy
+// until the piece is finished, cancelled or released by a rewind.
+pub fn Arena.start_growing(edit self, end: End, size: Int, alignment: Int = 1) -> GrowingPiece
+    fails Refusal {
+  edge_at_start = @stack(end).edge
+  piece = @allocate(end, size, alignment)
+
+  edit stack = @stack(end)
+  stack.growth = Growth { piece, alignment, edge_at_start }
+  stack.growths_started += 1
+  GrowingPiece { end, number: stack.growths_started }
+}
+
+// What the arena keeps for a growing piece, if it's still open.
+inline fn Arena.growth_of(self, growing: GrowingPiece) -> Growth? {
+  stack = @stack(growing.end)
+  if growing.number == stack.growths_started { stack.growth } else { none }
+}
+
+// Where an open growing piece starts now, counted from the block's start.
+pub inline fn Arena.offset_of(self, growing: GrowingPiece) -> Size fails PieceError {
+  growth = @growth_of(growing) else fail :released
+  growth.piece.offset
+}
+
+// How many bytes an open growing piece has now.
+pub inline fn Arena.size_of(self, growing: GrowingPiece) -> Size fails PieceError {
+  growth = @growth_of(growing) else fail :released
+  growth.piece.size
+}
+
+// Closes a growing piece, and returns an ordinary one with the same offset, size and bytes.
+pub fn Arena.finish(edit self, growing: GrowingPiece) -> Piece fails PieceError {
+  growth = @growth_of(growing) else fail :released
+  @stack(growing.end).growth = none
+  growth.piece
+}
+
+// Closes a growing piece, and gives back all its room, with its padding.
+pub fn Arena.cancel(edit self, growing: GrowingPiece) fails PieceError {
+  growth = @growth_of(growing) else fail :released
+
+  @record_peaks(growing.end)
+  edit stack = @stack(growing.end)
+  stack.growth = none
+  stack.edge = growth.edge_at_start
 }
 
 // Whether a piece is still allocated. A released piece stays released when its bytes are reused.
@@ -428,6 +501,9 @@ pub spec fn Piece.covers(self, at: Int) -> Bool { @offset <= at < @offset + @siz
 pub spec fn Arena.is_open(self, mark: Mark) -> Bool {
   @stack(mark.end).is_open(mark.depth, mark.serial)
 }
+
+// Whether an end has a growing piece open.
+pub spec fn Arena.is_busy(self, end: End) -> Bool { @stack(end).growth is not none }
 
 // How many marks an end has open.
 pub spec fn Arena.open_marks(self, end: End) -> Int { @stack(end).depth }

@@ -152,7 +152,7 @@ fn Trial.edit_two(edit self, step: Int, a_back: u8, b_back: u8, gives_up: Bool) 
 
 fn Trial.mark(edit self, step: Int, end: End) {
   if @model.open_marks(end) == @model.max_marks {
-    _ = @arena.mark(end) catch refusal {
+    _ = @arena.mark(end) catch TooManyMarks(refusal) {
       expect refusal == TooManyMarks { max_marks: @model.max_marks }
       return
     }

@@ -1,6 +1,6 @@
 // Runs the tuned arena beside the plain one, and compares every answer. A run has two arenas of
 // each kind, which are given each other's pieces and marks as well as their own.
-import racing_arena { Arena, End, Mark, Piece, StaleMark }
+import racing_arena { Arena, End, Mark, Piece, StaleMark, TooManyMarks }
 import random
 import ./plain
 
@@ -43,7 +43,7 @@ fn Twins.allocate(edit self, end: End, size: Int, alignment: Int) -> (Piece, pla
 
 fn Twins.mark(edit self, end: End) -> (Mark, plain.Mark)? {
   expected = @plain.mark(end) catch expected_refusal {
-    _ = @tuned.mark(end) catch refusal {
+    _ = @tuned.mark(end) catch TooManyMarks(refusal) {
       expect refusal == expected_refusal
       return none
     }
