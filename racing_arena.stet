@@ -433,33 +433,53 @@ inline fn Arena.holds(self, piece: Piece) -> Bool {
   }
 }
 
-// A live piece's bytes, which can be edited in place if the arena can be. A function that lends a
-// place can't have claims, so this one's are in proved.stet.
-pub inline fn Arena.bytes(self, piece: Piece) -> edit [u8] fails PieceError {
-  if not @is_live(piece) { fail :released }
-  @block[piece.offset..piece.offset + piece.size]
+// A piece of either kind. The trait is private, so a game can't call `place_in` or add a kind.
+trait Lendable {
+  // Where its bytes are now, if it's live.
+  place_in(self, arena: Arena) -> Piece?
+}
+
+pub Piece is Lendable {
+  inline fn place_in(self, arena: Arena) -> Piece? {
+    if arena.is_live(self) { self } else { none }
+  }
+}
+
+pub GrowingPiece is Lendable {
+  inline fn place_in(self, arena: Arena) -> Piece? { arena.growth_of(self)?.piece }
+}
+
+// The bytes of a live piece, growing or not, which can be edited in place if the arena can be. A
+// function that lends a place can't have claims, so this one's are in proved.stet.
+pub inline fn Arena.bytes(self, piece: any Lendable) -> edit [u8] fails PieceError {
+  place = piece.place_in(self) else fail :released
+  @block[place.offset..place.offset + place.size]
 }
 
 // Lends the bytes of two different live pieces at once, as when filling scratch from the track.
+// Either or both may be growing.
 pub inline fn Arena.edit_two<R: Any, E>(
   edit self,
-  a: Piece,
-  b: Piece,
+  a: any Lendable,
+  b: any Lendable,
   f: fn(edit [u8], edit [u8]) -> R fails E,
 ) -> R fails PieceError | E {
   // These hold even if `f` fails. What it's lent, and when, is claimed in proved.stet.
   claim @has_same_layout(old self)
-  claim every at, byte in old @block { a.covers(at) or b.covers(at) or @block[at] == byte }
+  claim every at, byte in old @block {
+    (old self).lends(a, at) or (old self).lends(b, at) or @block[at] == byte
+  }
 
-  if not (@is_live(a) and @is_live(b)) { fail PieceError.released }
+  first = a.place_in(self) else fail PieceError.released
+  second = b.place_in(self) else fail PieceError.released
 
-  if a.is_before(b) {
-    @block[a.offset..].edit_split(b.offset - a.offset, (edit front, edit back) => {
-      f(edit front[..a.size], edit back[..b.size])
+  if first.is_before(second) {
+    @block[first.offset..].edit_split(second.offset - first.offset, (edit front, edit back) => {
+      f(edit front[..first.size], edit back[..second.size])
     })
-  } else if b.is_before(a) {
-    @block[b.offset..].edit_split(a.offset - b.offset, (edit front, edit back) => {
-      f(edit back[..a.size], edit front[..b.size])
+  } else if second.is_before(first) {
+    @block[second.offset..].edit_split(first.offset - second.offset, (edit front, edit back) => {
+      f(edit back[..first.size], edit front[..second.size])
     })
   } else {
     fail PieceError.lent_twice
@@ -496,6 +516,11 @@ pub spec fn Arena.has_same_layout(self, other: Arena) -> Bool {
 
 // Whether one of the piece's bytes is at this offset in the block.
 pub spec fn Piece.covers(self, at: Int) -> Bool { @offset <= at < @offset + @size }
+
+// Whether a piece of either kind is live, and has a byte at this offset in the block.
+spec fn Arena.lends(self, piece: any Lendable, at: Int) -> Bool {
+  piece.place_in(self) is some(place) and place.covers(at)
+}
 
 // Whether the end can still be rewound to this mark.
 pub spec fn Arena.is_open(self, mark: Mark) -> Bool {

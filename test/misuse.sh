@@ -16,6 +16,7 @@ import racing_arena { Arena }
 fn main() {
   var arena = Arena(8)
   var frame = arena.mark(:scratch), piece = arena.allocate(:scratch, 4)
+  var growing = arena.start_growing(:track, 4)
 END
     printf '  %s\n' "$@"
     echo '}'
@@ -39,11 +40,15 @@ check 'edit bytes = arena.bytes(piece)' 'bytes.fill(1)' 'arena.rewind(frame)' ||
   { cat "$folder/report"; exit 1; }
 
 refused borrow-conflict 'edit bytes = arena.bytes(piece)' 'arena.rewind(frame)' 'bytes.fill(1)'
+refused borrow-conflict 'edit bytes = arena.bytes(growing)' 'arena.cancel(growing)' 'bytes.fill(1)'
 refused edit-overlap 'arena.edit_two(piece, piece, (edit _, edit _) => arena.rewind(frame))'
 refused use-after-move 'var twin = arena' 'twin.rewind(frame)' 'arena.rewind(frame)'
 refused private-field 'arena.block.fill(1)'
 
+# An ordinary piece for an open growing one would outlive a cancel.
+refused not-public '_ = growing.place_in(arena)'
+
 for field in piece.end piece.offset piece.size piece.depth piece.serial \
-    frame.end frame.depth frame.serial; do
+    frame.end frame.depth frame.serial growing.end growing.number; do
   refused private-field "$field = $field"
 done

@@ -57,6 +57,11 @@ test "a closed growing piece stays released when a new one is open in its place"
   }
 
   if each(false, true) { _ = arena.start_growing(end, 0) }
+  live = arena.allocate(if end is :track { :scratch } else { :track }, 1)
+  expect arena.bytes(closed) fails :released
+  expect arena.edit_two(closed, live, (edit _, edit _) => 0) fails :released
+  expect arena.edit_two(live, closed, (edit _, edit _) => 0) fails :released
+  expect arena.edit_two(closed, closed, (edit _, edit _) => 0) fails :released
   expect arena.offset_of(closed) fails :released
   expect arena.size_of(closed) fails :released
   expect arena.finish(closed) fails :released
@@ -73,4 +78,22 @@ test "only a rewind of its own end releases a growing piece" {
   arena.rewind(arena.mark(other_end))
   expect arena.rewind(stale) fails StaleMark {}
   expect arena.size_of(growing) == 8
+}
+
+test "a growing piece is lent beside an ordinary one, and keeps its bytes when it's finished" {
+  var arena = Arena(16)
+  ordinary = arena.allocate(each(End.all), 2)
+  growing = arena.start_growing(each(End.all), 3)
+  arena.bytes(growing).copy_from([1, 2, 3])
+
+  arena.edit_two(growing, ordinary, (edit source, edit target) => target.copy_from(source[1..]))
+  arena.edit_two(ordinary, growing, (edit source, edit target) => target[..2].copy_from(source))
+  finished = arena.finish(growing)
+  expect arena.bytes(ordinary) == [2, 3] and arena.bytes(finished) == [2, 3, 3]
+}
+
+test "an empty growing piece has no bytes to lend twice" {
+  var arena = Arena(8)
+  empty = arena.start_growing(each(End.all), 0)
+  expect arena.edit_two(empty, empty, (edit a, edit b) => a.size + b.size) == 0
 }
