@@ -161,8 +161,9 @@ pub unique type Arena { block: List<u8>, track: Stack, scratch: Stack, least_ava
   // No call brings a released piece or a stale mark back, or leaves one that a later call could.
   claim every pub method except [bytes] { only_released(old self, self) }
 
-  // Only the game writes to the block, through the bytes that it's lent.
-  claim every pub method except [bytes, edit_two] { @block == old @block }
+  // Only the game writes to the block, through the bytes that it's lent, unless a resize moves
+  // them.
+  claim every pub method except [bytes, edit_two, resize] { @block == old @block }
 
   // A peak rises to meet what's in use after each call, and never moves otherwise.
   claim every pub method except [bytes] {
@@ -391,6 +392,36 @@ pub inline fn Arena.offset_of(self, growing: GrowingPiece) -> Size fails PieceEr
 pub inline fn Arena.size_of(self, growing: GrowingPiece) -> Size fails PieceError {
   growth = @growth_of(growing) else fail :released
   growth.piece.size
+}
+
+// Puts an open growing piece where it would be if it had been started at this size. It keeps its
+// first bytes, and those that are added aren't cleared. A resize that's refused changes nothing.
+pub inline fn Arena.resize(edit self, growing: GrowingPiece, size: Int) fails PieceError | Refusal {
+  growth = @growth_of(growing) else fail PieceError.released
+  if size < 0 { fail Refusal.negative_size }
+
+  piece = growth.piece
+  offset = match growing.end {
+    :track => {
+      if size > @scratch.edge - piece.offset { fail Refusal.no_room }
+      piece.offset
+    }
+    :scratch => {
+      if size > growth.edge_at_start { fail Refusal.no_room }
+      start = align_down(growth.edge_at_start - size, growth.alignment)
+      if start < @track.edge { fail Refusal.no_room }
+      start
+    }
+  }
+
+  if size < piece.size { @record_peaks(growing.end) }
+  if offset != piece.offset {
+    @block.copy_items(piece.offset, offset, min(size, piece.size))
+  }
+
+  edit stack = @stack(growing.end)
+  stack.edge = if growing.end is :track { offset + size } else { offset }
+  stack.growth = Growth { ..growth, piece: Piece { ..piece, offset, size } }
 }
 
 // Closes a growing piece, and returns an ordinary one with the same offset, size and bytes.
