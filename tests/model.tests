@@ -1,11 +1,13 @@
 // Runs the arena beside a plain model, through generated steps. The model keeps a list of what each
 // end has handed out, and finds room by trying every offset. It has no block, so each piece's bytes
 // are a list of their own, which no write to another piece can reach.
-import racing_arena { Arena, End, Mark, Piece, PieceError, Refusal, StaleMark, TooManyMarks }
+import racing_arena {
+  Arena, End, GrowingPiece, Mark, Piece, PieceError, Refusal, StaleMark, TooManyMarks,
+}
 import random
 
-// Pieces and marks are numbered by the step that made them.
-type Entry { step: Int, end: End, kind: Kind }
+// Pieces and marks are numbered by the step that made them. Only a growing piece has an alignment.
+type Entry { step: Int, end: End, kind: Kind, alignment: Int? = none }
 type Kind = piece(Int, Int) | mark
 
 type Model {
@@ -30,6 +32,7 @@ fn Model.used(self, end: End) -> Int {
 fn Model.allocate(edit self, step: Int, end: End, size: Int, alignment: Int) -> Int fails Refusal {
   if size < 0 { fail :negative_size }
   if alignment < 1 { fail :alignment_below_one }
+  if @is_busy(end) { fail :busy }
 
   limit = @capacity - @used(:scratch)
   var offsets = List<Int>()
@@ -40,6 +43,36 @@ fn Model.allocate(edit self, step: Int, end: End, size: Int, alignment: Int) -> 
   offset = (if end is :track { offsets.min() } else { offsets.max() }) else fail :no_room
   @live.push(Entry { step, end, kind: :piece(offset, size) })
   offset
+}
+
+fn Model.start(edit self, step: Int, end: End, size: Int, alignment: Int) -> Int fails Refusal {
+  offset = @allocate(step, end, size, alignment)
+  @live[@live.size - 1].alignment = alignment
+  offset
+}
+
+// Starts the piece again at its new size, in a copy of the model that never had it.
+fn Model.resize(edit self, step: Int, size: Int) fails Refusal {
+  entry = @entry(step)
+  var again = copy self
+  again.remove(step)
+  _ = again.start(step, entry.end, size, entry.alignment else panic("the piece is growing"))
+  @live = again.live
+}
+
+fn Model.remove(edit self, step: Int) { @live.retain(entry => entry.step != step) }
+
+fn Model.entry(self, step: Int) -> Entry {
+  @live.first_where(entry => entry.step == step) else panic("the piece is live")
+}
+
+// A released piece has no bytes.
+fn Model.size_of(self, step: Int) -> Size {
+  if @is_live(step) and @entry(step).kind is :piece(_, size) { size } else { 0 }
+}
+
+fn Model.is_busy(self, end: End) -> Bool {
+  @live.any(entry => entry.end == end and entry.alignment is not none)
 }
 
 fn Model.is_live(self, step: Int) -> Bool { @live.any(entry => entry.step == step) }
@@ -67,14 +100,44 @@ type Step =
   | rewind(u8)
   | write(u8)
   | edit_two(u8, u8, Bool)
+  | start(End, SmallSize, SmallAlignment)
+  | start_anything(End, Int, Int)
+  | resize(u8, SmallSize)
+  | resize_to_anything(u8, Int)
+  | finish(u8)
+  | cancel(u8)
 
 data GaveUp {}
+
+type Held = ordinary(Piece) | growing(GrowingPiece)
+
+fn bytes_of(arena: Arena, held: Held) -> edit [u8] fails PieceError {
+  match held {
+    :ordinary(piece) => arena.bytes(piece)
+    :growing(piece) => arena.bytes(piece)
+  }
+}
+
+fn lend_two<R: Any, E>(
+  edit arena: Arena,
+  a: Held,
+  b: Held,
+  f: fn(edit [u8], edit [u8]) -> R fails E,
+) -> R fails PieceError | E {
+  match (a, b) {
+    (:ordinary(first), :ordinary(second)) => arena.edit_two(first, second, f)
+    (:ordinary(first), :growing(second)) => arena.edit_two(first, second, f)
+    (:growing(first), :ordinary(second)) => arena.edit_two(first, second, f)
+    (:growing(first), :growing(second)) => arena.edit_two(first, second, f)
+  }
+}
 
 // An arena and its model, with every piece and mark that the arena has returned.
 type Trial {
   arena: Arena,
   model: Model,
-  pieces: List<(Int, Piece)> = [],
+  pieces: List<(Int, Held)> = [],
+  growing: List<(Int, GrowingPiece)> = [],
   marks: List<(Int, Mark)> = [],
   peak: Int = 0,
   track_peak: Int = 0,
@@ -102,14 +165,81 @@ fn Trial.allocate(edit self, step: Int, end: End, size: Int, alignment: Int) {
 
   piece = @arena.allocate(end, size, alignment)
   expect piece.end == end and piece.offset == offset and piece.size == size
-  @pieces.push((step, piece))
+  @pieces.push((step, :ordinary(piece)))
   @write(step, 0)
+}
+
+fn Trial.start(edit self, step: Int, end: End, size: Int, alignment: Int) {
+  _ = @model.start(step, end, size, alignment) catch expected {
+    _ = @arena.start_growing(end, size, alignment) catch refusal {
+      expect refusal == expected
+      return
+    }
+
+    panic("the arena granted a start that the model refused")
+  }
+
+  growing = @arena.start_growing(end, size, alignment)
+  expect growing.end == end
+  @growing.push((step, growing))
+  @pieces.push((step, :growing(growing)))
+  @write(step, 0)
+}
+
+fn Trial.resize(edit self, step: Int, back: u8, size: Int) {
+  (made_at, growing) = pick(@growing, back) else return
+  if not @model.is_live(made_at) {
+    expect @arena.resize(growing, size) fails :released
+    return
+  }
+
+  @model.resize(made_at, size) catch expected {
+    @arena.resize(growing, size) catch Refusal(refusal) {
+      expect refusal == expected
+      return
+    }
+
+    panic("the arena granted a resize that the model refused")
+  }
+
+  // Only the added bytes are written, so `compare` checks those that were kept.
+  @arena.resize(growing, size)
+  kept = copy @model.bytes[made_at].first_items(size)
+  added = pattern(step, size - kept.size)
+  @arena.bytes(growing)[kept.size..].copy_from(added)
+  @model.bytes[made_at] = kept + added
+}
+
+fn Trial.finish(edit self, step: Int, back: u8) {
+  (made_at, growing) = pick(@growing, back) else return
+  if not @model.is_live(made_at) {
+    expect @arena.finish(growing) fails :released
+    return
+  }
+
+  entry = @model.entry(made_at)
+  piece = @arena.finish(growing)
+  expect piece.end == entry.end and entry.kind == :piece(piece.offset, piece.size)
+  @pieces.push((step, :ordinary(piece)))
+  @model.remove(made_at)
+  @model.live.push(Entry { step, end: entry.end, kind: entry.kind })
+  @model.bytes[step] = @model.bytes[made_at]
+}
+
+fn Trial.cancel(edit self, back: u8) {
+  (made_at, growing) = pick(@growing, back) else return
+  if @model.is_live(made_at) {
+    @arena.cancel(growing)
+    @model.remove(made_at)
+  } else {
+    expect @arena.cancel(growing) fails :released
+  }
 }
 
 fn Trial.write(edit self, step: Int, back: u8) {
   (made_at, piece) = pick(@pieces, back) else return
-  values = pattern(step, piece.size)
-  @arena.bytes(piece).copy_from(values) catch refusal {
+  values = pattern(step, @model.size_of(made_at))
+  bytes_of(edit @arena, piece).copy_from(values) catch refusal {
     expect refusal == :released and not @model.is_live(made_at)
     return
   }
@@ -122,7 +252,8 @@ fn Trial.edit_two(edit self, step: Int, a_back: u8, b_back: u8, gives_up: Bool) 
   (a_made_at, a) = pick(@pieces, a_back) else return
   (b_made_at, b) = pick(@pieces, b_back) else return
   if @model.refusal_to_lend(a_made_at, b_made_at) is some(expected) {
-    @arena.edit_two(
+    lend_two(
+      edit @arena,
       a,
       b,
       (edit _, edit _) => panic("the model refused to lend these"),
@@ -133,9 +264,9 @@ fn Trial.edit_two(edit self, step: Int, a_back: u8, b_back: u8, gives_up: Bool) 
     return
   }
 
-  for_a = pattern(step, a.size)
-  for_b = pattern(step + 3, b.size)
-  answer = @arena.edit_two(a, b, (edit first, edit second) => {
+  for_a = pattern(step, @model.size_of(a_made_at))
+  for_b = pattern(step + 3, @model.size_of(b_made_at))
+  answer = lend_two(edit @arena, a, b, (edit first, edit second) => {
     expect first == @model.bytes[a_made_at] and second == @model.bytes[b_made_at]
     first.copy_from(for_a)
     second.copy_from(for_b)
@@ -151,7 +282,9 @@ fn Trial.edit_two(edit self, step: Int, a_back: u8, b_back: u8, gives_up: Bool) 
 }
 
 fn Trial.mark(edit self, step: Int, end: End) {
-  if @model.open_marks(end) == @model.max_marks {
+  if @model.is_busy(end) {
+    expect @arena.mark(end) fails :busy
+  } else if @model.open_marks(end) == @model.max_marks {
     _ = @arena.mark(end) catch TooManyMarks(refusal) {
       expect refusal == TooManyMarks { max_marks: @model.max_marks }
       return
@@ -186,12 +319,21 @@ fn Trial.compare(edit self) {
   expect @arena.peak() == @peak
   expect @arena.peak_of(:track) == @track_peak and @arena.peak_of(:scratch) == @scratch_peak
 
-  for (step, piece) in @pieces {
-    expect @arena.is_live(piece) == @model.is_live(step)
+  for (step, held) in @pieces {
+    if held is :ordinary(piece) { expect @arena.is_live(piece) == @model.is_live(step) }
     if @model.is_live(step) {
-      expect @arena.bytes(piece) == @model.bytes[step]
+      expect bytes_of(@arena, held) == @model.bytes[step]
     } else {
-      expect @arena.bytes(piece) fails :released
+      expect bytes_of(@arena, held) fails :released
+    }
+  }
+
+  for (step, growing) in @growing {
+    if @model.is_live(step) {
+      expect @model.entry(step).kind == :piece(@arena.offset_of(growing), @arena.size_of(growing))
+    } else {
+      expect @arena.offset_of(growing) fails :released
+      expect @arena.size_of(growing) fails :released
     }
   }
 }
@@ -206,6 +348,12 @@ fn run(capacity: Size, max_marks: u32, steps: [Step]) {
       :rewind(back) => trial.rewind(back)
       :write(back) => trial.write(number, back)
       :edit_two(a_back, b_back, gives_up) => trial.edit_two(number, a_back, b_back, gives_up)
+      :start(end, size, alignment) => trial.start(number, end, size, alignment)
+      :start_anything(end, size, alignment) => trial.start(number, end, size, alignment)
+      :resize(back, size) => trial.resize(number, back, size)
+      :resize_to_anything(back, size) => trial.resize(number, back, size)
+      :finish(back) => trial.finish(number, back)
+      :cancel(back) => trial.cancel(back)
     }
 
     trial.compare()
@@ -235,4 +383,26 @@ test "the arena agrees with the model through a long run" {
   }
 
   run(251, 4, [:mark(:track), :mark(:scratch)] + steps)
+}
+
+// The runs are many and short, since a block soon fills with pieces that no open mark can release.
+test "the arena agrees with the model while both ends grow in a crowded block" {
+  var rng = random.new(each(1..=40)), steps: List<Step> = [:mark(:track), :mark(:scratch)]
+  for _ in 0..120 {
+    end = End.all[rng.below(2)]
+    back = u8(rng.below(3))
+    steps.push(match rng.below(16) {
+      0 => :mark(end)
+      1 => :rewind(back)
+      2 => :allocate(end, rng.below(10), 1 + rng.below(16))
+      3 => :write(back)
+      4 | 5 => :edit_two(back, u8(rng.below(4)), rng.below(4) == 0)
+      6 => :finish(back)
+      7 => :cancel(back)
+      8..=10 => :start(end, rng.below(10), 1 + rng.below(16))
+      else => :resize_to_anything(back, rng.below(50) - 1)
+    })
+  }
+
+  run(40 + rng.below(100), 4, steps)
 }

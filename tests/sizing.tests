@@ -7,7 +7,9 @@ import random
 const alignments = [1, 2, 4, 8, 16, 3, 12, 5]
 
 type Pick = Int where 0 <= it < 8
-type Step = allocate(End, u8, Pick) | mark(End) | rewind(End)
+
+// A growing piece starts empty, takes one size and then another, and is finished.
+type Step = allocate(End, u8, Pick) | grow(End, u8, u8, Pick) | mark(End) | rewind(End)
 
 // Returns the race's peak, or none if a request didn't fit.
 fn peak_in(capacity: Size, steps: [Step]) -> Size? {
@@ -16,6 +18,14 @@ fn peak_in(capacity: Size, steps: [Step]) -> Size? {
     match step {
       :allocate(end, size, pick) => {
         _ = arena.allocate(end, size, alignments[pick]) catch :no_room { return none }
+      }
+      :grow(end, first_size, last_size, pick) => {
+        growing = arena.start_growing(end, 0, alignments[pick]) catch :no_room { return none }
+        for size in [first_size, last_size] {
+          arena.resize(growing, size) catch :no_room { return none }
+        }
+
+        _ = arena.finish(growing)
       }
       :mark(end) => open[Int(end)].push(arena.mark(end))
       :rewind(end) => if open[Int(end)].pop() is some(mark) { arena.rewind(mark) }
@@ -29,7 +39,7 @@ fn peak_in(capacity: Size, steps: [Step]) -> Size? {
 fn common_multiple(steps: [Step]) -> Int {
   var multiple = 1
   for step in steps {
-    if step is :allocate(_, _, pick) {
+    if step is :allocate(_, _, pick) | :grow(_, _, _, pick) {
       multiple *= alignments[pick] / multiple.gcd(alignments[pick])
     }
   }
@@ -54,11 +64,13 @@ test "a race fits in its peak rounded up to its alignments, and no less" (steps:
 test "a long race fits in its peak rounded up, too" {
   var rng = random.new(each(1..=20))
   picks = each(5, alignments.size)
+  grows = each(false, true)
   steps = List.filled_by(300, _ => {
     end = End.all[rng.below(2)]
     match rng.below(6) {
       0 => Step.mark(end)
       1 | 2 => Step.rewind(end)
+      3 if grows => Step.grow(end, u8(rng.below(256)), u8(rng.below(256)), rng.below(picks))
       else => Step.allocate(end, u8(rng.below(256)), rng.below(picks))
     }
   })
