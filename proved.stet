@@ -1,23 +1,56 @@
 // Laws about lending bytes and about several calls, which are here only to be proved. Most start
 // from any arena, and let any steps happen between their own calls, with any marks and pieces, even
 // stale or made-up ones.
-import ./racing_arena { Arena, End, Mark, Piece, PieceError, Refusal, TooManyMarks, only_released }
+import ./racing_arena {
+  Arena, End, GrowingPiece, Mark, Piece, PieceError, Refusal, TooManyMarks, only_released,
+}
 
 pub data Request { end: End, size: Int, alignment: Int }
 
+// A piece of either kind.
+pub type Held = ordinary(Piece) | growing(GrowingPiece)
+
 // Two pieces to lend at once, the values to leave in each, and whether the closure then fails.
-pub data Exchange { a: Piece, b: Piece, for_a: List<u8>, for_b: List<u8>, gives_up: Bool }
+pub data Exchange { a: Held, b: Held, for_a: List<u8>, for_b: List<u8>, gives_up: Bool }
 pub data GaveUp {}
 
 pub type Step =
   | allocate(Request)
   | mark(End)
   | rewind(Mark)
-  | write(Piece, List<u8>)
+  | write(Held, List<u8>)
   | exchange(Exchange)
+  | start(Request)
+  | resize(GrowingPiece, Int)
+  | finish(GrowingPiece)
+  | cancel(GrowingPiece)
 
 fn allocate(edit arena: Arena, request: Request) -> Piece {
   arena.allocate(request.end, request.size, request.alignment)
+}
+
+fn start(edit arena: Arena, request: Request) -> GrowingPiece {
+  arena.start_growing(request.end, request.size, request.alignment)
+}
+
+// Where a piece lies now, or none if it's released.
+spec fn place_of(arena: Arena, held: Held) -> Piece? {
+  match held {
+    :ordinary(piece) => if arena.is_live(piece) { piece } else { none }
+    :growing(growing) => arena.as_piece(growing)
+  }
+}
+
+// Whether a piece is live, and one of its bytes is at this offset in the block.
+spec fn covers(arena: Arena, held: Held, at: Int) -> Bool {
+  place_of(arena, held) is some(piece) and piece.covers(at)
+}
+
+// Whether these are the bytes of a piece, or it's released.
+spec fn holds(arena: Arena, held: Held, values: [u8]) -> Bool {
+  if place_of(arena, held) is some(piece) {
+    arena.contents()[piece.offset..piece.offset + piece.size] == values
+  }
 }
 
 // Stands for any edit of some lent bytes, since it can leave them with any values.
@@ -34,17 +67,30 @@ pub proof fn bytes_reads_just_a_live_piece(arena: Arena, piece: Piece) {
   }
 }
 
+pub proof fn bytes_reads_just_an_open_growing_piece(arena: Arena, growing: GrowingPiece) {
+  claim if arena.as_piece(growing) is some(piece) {
+    arena.bytes(growing) == arena.contents()[piece.offset..piece.offset + piece.size]
+  } else {
+    arena.bytes(growing) fails :released
+  }
+}
+
 // A write through `bytes` lands in its piece, and changes nothing else.
-pub fn write(edit arena: Arena, piece: Piece, values: [u8]) fails PieceError {
-  claim fails == not (old arena).is_live(piece)
+pub fn write(edit arena: Arena, held: Held, values: [u8]) fails PieceError {
+  spec place = place_of(old arena, held)
+
+  claim fails == (place is none)
   claim if fails { identical(arena, old arena) }
-  claim if succeeds and values.size == piece.size { arena.bytes(piece) == values }
+  claim if place is some(piece) and values.size == piece.size { holds(arena, held, values) }
   claim arena.has_same_layout(old arena)
   claim every at, byte in (old arena).contents() {
-    piece.covers(at) or arena.contents()[at] == byte
+    covers(old arena, held, at) or arena.contents()[at] == byte
   }
 
-  overwrite(edit arena.bytes(piece), values)
+  match held {
+    :ordinary(piece) => overwrite(edit arena.bytes(piece), values)
+    :growing(growing) => overwrite(edit arena.bytes(growing), values)
+  }
 }
 
 // `edit_two` lends two pieces just when both are live and they lie apart. The closure sees their
@@ -52,23 +98,33 @@ pub fn write(edit arena: Arena, piece: Piece, values: [u8]) fails PieceError {
 // reaches the caller.
 pub fn exchange(edit arena: Arena, both: Exchange) -> (List<u8>, List<u8>)
     fails PieceError | GaveUp {
-  spec a = both.a
-  spec b = both.b
-  spec are_live = (old arena).is_live(a) and (old arena).is_live(b)
-  spec is_lent = are_live and are_apart(a, b)
+  spec a = place_of(old arena, both.a)
+  spec b = place_of(old arena, both.b)
+  spec are_live = a is not none and b is not none
+  spec is_lent = are_live and lie_apart(old arena, both.a, both.b)
 
   claim (fails PieceError.released) == not are_live
-  claim (fails PieceError.lent_twice) == (are_live and not are_apart(a, b))
+  claim (fails PieceError.lent_twice) == (are_live and not is_lent)
   claim succeeds == (is_lent and not both.gives_up)
   claim if succeeds {
-    result.0 == (old arena).bytes(a) and result.1 == (old arena).bytes(b)
+    holds(old arena, both.a, result.0) and holds(old arena, both.b, result.1)
   }
 
-  claim if is_lent and both.for_a.size == a.size { arena.bytes(a) == both.for_a }
-  claim if is_lent and both.for_b.size == b.size { arena.bytes(b) == both.for_b }
-  claim if not is_lent { identical(arena, old arena) }
+  claim if is_lent and a is some(piece) and both.for_a.size == piece.size {
+    holds(arena, both.a, both.for_a)
+  }
 
-  arena.edit_two(both.a, both.b, (edit first, edit second) => {
+  claim if is_lent and b is some(piece) and both.for_b.size == piece.size {
+    holds(arena, both.b, both.for_b)
+  }
+
+  claim if not is_lent { identical(arena, old arena) }
+  claim arena.has_same_layout(old arena)
+  claim every at, byte in (old arena).contents() {
+    covers(old arena, both.a, at) or covers(old arena, both.b, at) or arena.contents()[at] == byte
+  }
+
+  lend_two(edit arena, both.a, both.b, (edit first, edit second) => {
     seen = (copy first, copy second)
     overwrite(edit first, both.for_a)
     overwrite(edit second, both.for_b)
@@ -77,33 +133,89 @@ pub fn exchange(edit arena: Arena, both: Exchange) -> (List<u8>, List<u8>)
   })
 }
 
+inline fn lend_two<R: Any, E>(
+  edit arena: Arena,
+  a: Held,
+  b: Held,
+  f: fn(edit [u8], edit [u8]) -> R fails E,
+) -> R fails PieceError | E {
+  match (a, b) {
+    (:ordinary(first), :ordinary(second)) => arena.edit_two(first, second, f)
+    (:ordinary(first), :growing(second)) => arena.edit_two(first, second, f)
+    (:growing(first), :ordinary(second)) => arena.edit_two(first, second, f)
+    (:growing(first), :growing(second)) => arena.edit_two(first, second, f)
+  }
+}
+
 // Lending is done in place, so a race needs no memory beyond what `Arena.new` took.
-pub fn lending_never_allocates(edit arena: Arena, a: Piece, b: Piece, values: [u8]) {
+pub fn lending_never_allocates(edit arena: Arena, a: Held, b: Held, values: [u8]) {
   claim never allocates
 
   write(edit arena, a, values)
-  arena.edit_two(a, b, (edit first, edit second) => overwrite(edit first, second))
+  lend_two(edit arena, a, b, (edit first, edit second) => overwrite(edit first, second))
+}
+
+// Whether two pieces share no byte, or one of them is released.
+spec fn lie_apart(arena: Arena, a: Held, b: Held) -> Bool {
+  if place_of(arena, a) is some(first) and place_of(arena, b) is some(second) {
+    are_apart(first, second)
+  }
+}
+
+// What stays true of a piece once the arena has returned it.
+spec fn has_given(arena: Arena, held: Held) -> Bool {
+  match held {
+    :ordinary(piece) => arena.has_issued(piece)
+    :growing(growing) => arena.has_started(growing)
+  }
 }
 
 spec fn are_apart(a: Piece, b: Piece) -> Bool {
   a.offset + a.size <= b.offset or b.offset + b.size <= a.offset
 }
 
-// Takes one step, which may be refused. Returns the piece that it allocated, if any.
-fn attempt(edit arena: Arena, step: Step) -> Piece? {
+// Takes one step, which may be refused. Returns the piece that it allocated, started or finished.
+fn attempt(edit arena: Arena, step: Step) -> Held? {
   claim only_released(old arena, arena)
-  claim if result is some(piece) {
-    arena.has_issued(piece) and every other: Piece {
-      if (old arena).is_live(other) { are_apart(other, piece) }
+  claim arena.numbers_used() <= (old arena).numbers_used() + 1
+  claim if result is some(held) { has_given(arena, held) }
+  claim if result is some(:growing(growing)) { not (old arena).has_started(growing) }
+  claim if result is some(:ordinary(piece)) {
+    every other: Piece {
+      if (old arena).is_live(other) and (step is :allocate(_) or (old arena).has_issued(other)) {
+        are_apart(other, piece)
+      }
+    }
+  }
+
+  // A growing piece only moves or changes its size when it's resized itself.
+  claim every growing: GrowingPiece {
+    if (old arena).has_started(growing) and arena.is_growing(growing) {
+      arena.as_piece(growing) == (old arena).as_piece(growing)
+        or step is :resize(resized, _) and resized == growing
+    }
+  }
+
+  // A step only changes the bytes of the pieces that it names.
+  claim every at, byte in (old arena).contents() {
+    arena.contents()[at] == byte or match step {
+      :write(held, _) => covers(arena, held, at)
+      :exchange(both) => covers(arena, both.a, at) or covers(arena, both.b, at)
+      :resize(growing, _) => covers(arena, :growing(growing), at)
+      else => false
     }
   }
 
   match step {
-    :allocate(request) => return allocate(edit arena, request) catch _ { return none }
+    :allocate(request) => return :ordinary(allocate(edit arena, request) catch _ { return none })
     :mark(end) => _ = arena.mark(end) catch _ { return none }
     :rewind(mark) => arena.rewind(mark) catch _ { return none }
-    :write(piece, values) => write(edit arena, piece, values) catch _ { return none }
+    :write(held, values) => write(edit arena, held, values) catch _ { return none }
     :exchange(both) => _ = exchange(edit arena, both) catch _ { return none }
+    :start(request) => return :growing(start(edit arena, request) catch _ { return none })
+    :resize(growing, size) => arena.resize(growing, size) catch _ { return none }
+    :finish(growing) => return :ordinary(arena.finish(growing) catch _ { return none })
+    :cancel(growing) => arena.cancel(growing) catch _ { return none }
   }
 
   none
@@ -115,7 +227,11 @@ fn run(edit arena: Arena, steps: [Step]) {
   claim only_released(old arena, arena)
   claim has_same_limits(old arena, arena)
 
-  for step in steps { _ = attempt(edit arena, step) }
+  for done, step in steps {
+    invariant arena.numbers_used() <= (old arena).numbers_used() + done
+
+    _ = attempt(edit arena, step)
+  }
 }
 
 spec fn has_same_limits(before: Arena, after: Arena) -> Bool {
@@ -123,30 +239,31 @@ spec fn has_same_limits(before: Arena, after: Arena) -> Bool {
     and every end: End { after.max_marks(end) == before.max_marks(end) }
 }
 
+// This is about any two pieces, whether they were allocated, started or finished.
 pub fn live_pieces_never_overlap(
   edit arena: Arena,
-  requests: [Request; 2],
+  makers: [Step; 2],
   steps: [List<Step>; 2],
 ) -> ProofOnly<Bool> {
-  claim if succeeds { result }
+  claim result
 
-  a = allocate(edit arena, requests[0])
+  a = attempt(edit arena, makers[0]) else return proof_only(true)
   run(edit arena, steps[0])
-  b = allocate(edit arena, requests[1])
+  b = attempt(edit arena, makers[1]) else return proof_only(true)
   run(edit arena, steps[1])
 
-  proof_only(are_apart(a, b) or not arena.is_live(a) or not arena.is_live(b))
+  proof_only(lie_apart(arena, a, b))
 }
 
 pub fn rewind_keeps_older_pieces(
   edit arena: Arena,
-  request: Request,
+  maker: Step,
   end: End,
   steps: [List<Step>; 2],
 ) -> Bool {
   claim if succeeds { result }
 
-  piece = allocate(edit arena, request)
+  some(:ordinary(piece)) = attempt(edit arena, maker) else return true
   run(edit arena, steps[0])
   mark = arena.mark(end)
   run(edit arena, steps[1])
@@ -294,50 +411,189 @@ pub fn writing_stays_inside_its_piece(
   arena.bytes(other) == before
 }
 
-// Rule 5, from the game's side. A live piece holds what was put in it, whatever is done with every
-// other piece that the arena has handed out, live or released, and with any mark at all.
+// Rule 5, from the game's side. A live piece of either kind holds what was put in it, whatever is
+// done with every other piece that the arena has handed out, live or released, and with any mark
+// at all.
 pub fn only_its_holder_changes_a_piece(
   capacity: Size,
   max_marks: u32,
-  request: Request,
+  maker: Step,
   steps: [List<Step>; 2],
+) -> ProofOnly<Bool> {
+  claim if succeeds { result }
+
+  var arena = Arena(capacity, max_marks), others = List<Held>()
+  for step in steps[0] {
+    invariant every other in others { has_given(arena, other) }
+
+    play(edit arena, edit others, step)
+  }
+
+  held = attempt(edit arena, maker) else return proof_only(true)
+  values = match held {
+    :ordinary(piece) => copy arena.bytes(piece)
+    :growing(growing) => copy arena.bytes(growing)
+  }
+
+  spec place = place_of(arena, held)
+  spec contents = arena.contents()
+  for step in steps[1] {
+    invariant has_given(arena, held)
+    invariant every other in others { has_given(arena, other) }
+    invariant if held is :growing(_) { not others.has(held) }
+    invariant if place_of(arena, held) is some(piece) {
+      place == piece and every at in piece.offset..piece.offset + piece.size {
+        arena.contents()[at] == contents[at]
+      }
+    }
+
+    invariant every other in others { lie_apart(arena, held, other) }
+
+    play(edit arena, edit others, step)
+  }
+
+  proof_only(holds(arena, held, values))
+}
+
+// Takes a step as a game would, which can only use pieces that it was given.
+fn play(edit arena: Arena, edit given: List<Held>, step: Step) {
+  claim every held: Held {
+    if place_of(arena, held) is some(piece)
+        and every other in old given { lie_apart(arena, held, other) } {
+      every at in piece.offset..piece.offset + piece.size {
+        arena.contents()[at] == (old arena).contents()[at]
+      }
+    }
+  }
+
+  if step is :write(held, _) and not given.has(held) { return }
+  if step is :exchange(both) and not (given.has(both.a) and given.has(both.b)) { return }
+  if step is :resize(growing, _) and not given.has(:growing(growing)) { return }
+  if attempt(edit arena, step) is some(held) { given.push(held) }
+}
+
+// What a request, a start or a resize comes to.
+type Answer = placed(Size, Size) | refused(Refusal)
+
+fn answer_to(edit arena: Arena, request: Request) -> Answer {
+  piece = allocate(edit arena, request) catch refusal { return :refused(refusal) }
+  :placed(piece.offset, piece.size)
+}
+
+pub fn start_is_placed_or_refused_as_a_request_is(
+  edit arena: Arena,
+  edit twin: Arena,
+  request: Request,
+) -> Bool {
+  proved require identical(arena, twin)
+
+  claim succeeds and result
+
+  expected = answer_to(edit twin, request)
+  growing = start(edit arena, request) catch refusal { return expected == :refused(refusal) }
+  expected == :placed(arena.offset_of(growing), arena.size_of(growing))
+    and arena.used(request.end) == twin.used(request.end)
+}
+
+// Whatever an open growing piece has been through, a resize gets the answer that its first request
+// would get with the new size, if the piece weren't there.
+pub fn resize_is_placed_or_refused_as_a_request_is(
+  edit arena: Arena,
+  request: Request,
+  steps: [Step],
+  size: Int,
 ) -> Bool {
   claim if succeeds { result }
 
-  var arena = Arena(capacity, max_marks), others = List<Piece>()
-  for step in steps[0] {
-    invariant every other in others { arena.has_issued(other) }
-
-    play(edit arena, edit others, step)
+  growing = start(edit arena, request)
+  run(edit arena, steps)
+  arena.resize(growing, size) catch Refusal(refusal) {
+    arena.cancel(growing)
+    return answer_to(edit arena, Request { ..request, size }) == :refused(refusal)
   }
 
-  piece = allocate(edit arena, request)
-  values = copy arena.bytes(piece)
-  for step in steps[1] {
-    invariant arena.has_issued(piece)
-    invariant every other in others { arena.has_issued(other) }
-    invariant if arena.is_live(piece) {
-      every other in others { are_apart(piece, other) or not arena.is_live(other) }
-    }
-
-    invariant if arena.is_live(piece) { arena.bytes(piece) == values }
-
-    play(edit arena, edit others, step)
-  }
-
-  not arena.is_live(piece) or arena.bytes(piece) == values
+  answer = Answer.placed(arena.offset_of(growing), arena.size_of(growing))
+  used = arena.used(request.end)
+  arena.cancel(growing)
+  answer_to(edit arena, Request { ..request, size }) == answer and arena.used(request.end) == used
 }
 
-// Takes a step as a game would, which can only write to pieces that it was given.
-fn play(edit arena: Arena, edit held: List<Piece>, step: Step) {
-  if step is :write(piece, _) and not held.has(piece) { return }
-  if step is :exchange(both) and not (held.has(both.a) and held.has(both.b)) { return }
-  if attempt(edit arena, step) is some(piece) { held.push(piece) }
+pub fn growing_piece_stays_aligned_and_inside_the_block(
+  edit arena: Arena,
+  request: Request,
+  steps: [Step],
+) -> Bool {
+  claim if succeeds { result }
+
+  growing = start(edit arena, request)
+  run(edit arena, steps)
+  offset = arena.offset_of(growing)
+  offset % request.alignment == 0 and offset + arena.size_of(growing) <= arena.capacity()
+}
+
+pub fn cancel_gives_back_every_byte(edit arena: Arena, request: Request, steps: [Step]) -> Bool {
+  claim if succeeds { result }
+
+  used = arena.used(request.end)
+  growing = start(edit arena, request)
+  run(edit arena, steps)
+  arena.cancel(growing)
+  arena.used(request.end) == used
+}
+
+// Each use of a growing piece claims to refuse one that isn't open.
+pub fn closed_growing_piece_is_released_for_good(
+  edit arena: Arena,
+  request: Request,
+  closer: Step,
+  steps: [List<Step>; 2],
+) -> ProofOnly<Bool> {
+  claim if succeeds { result }
+
+  growing = start(edit arena, request)
+  run(edit arena, steps[0])
+  match closer {
+    :finish(_) => _ = arena.finish(growing)
+    :cancel(_) => arena.cancel(growing)
+    :rewind(mark) if mark.end == request.end => arena.rewind(mark)
+    else => return proof_only(true)
+  }
+
+  run(edit arena, steps[1])
+  proof_only(not arena.is_growing(growing))
+}
+
+pub fn rewind_releases_finished_pieces_for_good(
+  edit arena: Arena,
+  growing: GrowingPiece,
+  steps: [List<Step>; 3],
+) -> Bool {
+  claim if succeeds { result }
+
+  mark = arena.mark(growing.end)
+  run(edit arena, steps[0])
+  piece = arena.finish(growing)
+  run(edit arena, steps[1])
+  arena.rewind(mark)
+
+  // `run` keeps a piece released if the arena handed it out.
+  prove arena.has_issued(piece) and not arena.is_live(piece)
+  run(edit arena, steps[2])
+
+  not arena.is_live(piece)
 }
 
 // The other claims are about calls that return, so a call that stopped the game would meet them
-// all. This starts from a new arena, since a list of steps is too short to overflow a mark's count.
-pub fn every_call_returns(capacity: Size, max_marks: u32, steps: [Step], end: End, piece: Piece) {
+// all. This starts from a new arena, since a list of steps is too short to overflow the counts of
+// marks and growing pieces.
+pub fn every_call_returns(
+  capacity: Size,
+  max_marks: u32,
+  steps: [Step],
+  end: End,
+  piece: Piece,
+  growing: GrowingPiece,
+) {
   claim never panics
   claim terminates
 
@@ -345,4 +601,6 @@ pub fn every_call_returns(capacity: Size, max_marks: u32, steps: [Step], end: En
   run(edit arena, steps)
   _ = (arena.capacity(), arena.available(), arena.used(end), arena.peak(), arena.peak_of(end))
   _ = arena.is_live(piece)
+  _ = arena.offset_of(growing) catch _ { 0 }
+  _ = arena.size_of(growing) catch _ { 0 }
 }

@@ -110,6 +110,11 @@ type Stack {
       and every outer in 0..inner { @scopes[outer].serial < @scopes[inner].serial }
   }
 
+  // A busy end can't be marked, so its growing piece stays in the innermost scope.
+  claim if @growth is some(growth) {
+    growth.piece.depth == @depth and growth.piece.serial == @serial
+  }
+
 fn Stack.new(end: End, edge: Size, max_marks: u32) -> Stack {
   // A large list of zeros takes no memory until it's written, so unused marks cost nothing.
   var scopes = List.filled(Int(max_marks) + 1, Scope { serial: 0, edge_at_start: 0 })
@@ -152,6 +157,28 @@ pub unique type Arena { block: List<u8>, track: Stack, scratch: Stack, least_ava
       }
   }
 
+  // An open growing piece is aligned, and as near as it can be to where its end was when it began.
+  claim if @track.growth is some(growth) {
+    piece = growth.piece
+    piece.end is :track
+      and @track.scopes[@track.depth].edge_at_start <= growth.edge_at_start
+      and piece.offset == nearest_offset(:track, growth.edge_at_start, piece.size, growth.alignment)
+      and growth.edge_at_start <= piece.offset
+      and piece.offset % growth.alignment == 0
+      and piece.offset + piece.size == @track.edge
+  }
+
+  claim if @scratch.growth is some(growth) {
+    piece = growth.piece
+    piece.end is :scratch
+      and growth.edge_at_start <= @scratch.scopes[@scratch.depth].edge_at_start
+      and piece.offset
+        == nearest_offset(:scratch, growth.edge_at_start, piece.size, growth.alignment)
+      and piece.offset + piece.size <= growth.edge_at_start
+      and piece.offset % growth.alignment == 0
+      and piece.offset == @scratch.edge
+  }
+
   // An arena's limits stay as they were asked for.
   claim every pub method except [bytes] {
     @capacity() == (old self).capacity()
@@ -177,7 +204,7 @@ pub fn Arena.new(capacity: Size, max_marks: u32 = 64) -> Arena {
   claim result.capacity() == capacity and result.available() == capacity
   claim result.peak() == 0 and every end: End { result.peak_of(end) == 0 }
   claim every end: End {
-    result.max_marks(end) == max_marks and result.open_marks(end) == 0
+    result.max_marks(end) == max_marks and result.open_marks(end) == 0 and not result.is_busy(end)
   }
 
   Arena {
@@ -268,13 +295,22 @@ pub inline fn Arena.allocate(edit self, end: End, size: Int, alignment: Int = 1)
     every offset in @track.edge..=@scratch.edge - size { offset % alignment != 0 }
   }
 
+  claim if size >= 0 and alignment >= 1 and not (old self).is_busy(end) {
+    nearest = nearest_offset(end, (old self).stack(end).edge, size, alignment)
+    succeeds == (old self).stays_clear(end, nearest, size)
+      and if succeeds { result.offset == nearest }
+  }
+
   // A request that makes no sense, or whose end is busy, is never refused for lack of room.
   claim (fails :negative_size) == (size < 0)
   claim (fails :alignment_below_one) == (size >= 0 and alignment < 1)
   claim (fails :busy) == (size >= 0 and alignment >= 1 and (old self).is_busy(end))
 
   claim if fails { identical(self, old self) }
-  claim if succeeds { @is_live(result) and @has_issued(result) }
+  claim if succeeds {
+    @is_live(result) and @has_issued(result) and not @is_busy(end)
+  }
+
   claim releases_nothing(old self, self)
   claim every either: End { @open_marks(either) == (old self).open_marks(either) }
 
@@ -324,6 +360,7 @@ pub inline fn Arena.mark(edit self, end: End) -> Mark fails Refusal | TooManyMar
   }
 
   claim if succeeds { result.end == end and @is_open(result) } else { identical(self, old self) }
+  claim every either: End { @is_busy(either) == (old self).is_busy(either) }
   claim releases_nothing(old self, self) and @available() == (old self).available()
 
   edit stack = @stack(end)
@@ -344,6 +381,7 @@ pub inline fn Arena.rewind(edit self, mark: Mark) fails StaleMark {
   claim never allocates
   claim fails == not (old self).is_open(mark)
   claim if fails { identical(self, old self) }
+  claim if succeeds { not @is_busy(mark.end) }
   claim match mark.end {
     :track => identical(@scratch, old @scratch)
     :scratch => identical(@track, old @track)
@@ -367,6 +405,15 @@ pub inline fn Arena.rewind(edit self, mark: Mark) fails StaleMark {
 // until the piece is finished, cancelled or released by a rewind.
 pub fn Arena.start_growing(edit self, end: End, size: Int, alignment: Int = 1) -> GrowingPiece
     fails Refusal {
+  // Where it's placed, and when it's refused, is claimed in proved.stet.
+  claim never allocates
+  claim if fails { identical(self, old self) }
+  claim if succeeds {
+    result.end == end and @is_growing(result) and not (old self).has_started(result)
+  }
+
+  claim releases_nothing(old self, self) and leaves_the_rest(end, old self, self)
+
   edge_at_start = @stack(end).edge
   piece = @allocate(end, size, alignment)
 
@@ -384,12 +431,26 @@ inline fn Arena.growth_of(self, growing: GrowingPiece) -> Growth? {
 
 // Where an open growing piece starts now, counted from the block's start.
 pub inline fn Arena.offset_of(self, growing: GrowingPiece) -> Size fails PieceError {
+  claim never allocates
+  claim if @as_piece(growing) is some(piece) {
+    succeeds and result == piece.offset
+  } else {
+    fails :released
+  }
+
   growth = @growth_of(growing) else fail :released
   growth.piece.offset
 }
 
 // How many bytes an open growing piece has now.
 pub inline fn Arena.size_of(self, growing: GrowingPiece) -> Size fails PieceError {
+  claim never allocates
+  claim if @as_piece(growing) is some(piece) {
+    succeeds and result == piece.size
+  } else {
+    fails :released
+  }
+
   growth = @growth_of(growing) else fail :released
   growth.piece.size
 }
@@ -397,6 +458,38 @@ pub inline fn Arena.size_of(self, growing: GrowingPiece) -> Size fails PieceErro
 // Puts an open growing piece where it would be if it had been started at this size. It keeps its
 // first bytes, and those that are added aren't cleared. A resize that's refused changes nothing.
 pub inline fn Arena.resize(edit self, growing: GrowingPiece, size: Int) fails PieceError | Refusal {
+  claim never allocates
+  claim (fails PieceError.released) == not (old self).is_growing(growing)
+  claim if fails { identical(self, old self) }
+  claim @is_growing(growing) == (old self).is_growing(growing)
+  claim leaves_the_rest(growing.end, old self, self)
+
+  // It's placed by the same rule as a request, from where its end was when it was started.
+  claim if (old self).is_growing(growing) and (old self).stack(growing.end).growth is some(growth) {
+    nearest = nearest_offset(growing.end, growth.edge_at_start, size, growth.alignment)
+    if size < 0 {
+      fails Refusal.negative_size
+    } else if (old self).stays_clear(growing.end, nearest, size) {
+      succeeds and @as_piece(growing) is some(piece) and piece.offset == nearest
+    } else {
+      fails Refusal.no_room
+    }
+  }
+
+  // Shrinking always works.
+  claim if (old self).as_piece(growing) is some(before) and 0 <= size <= before.size { succeeds }
+
+  // The first bytes are kept, and nothing is written outside the piece's new place.
+  claim if succeeds
+      and (old self).as_piece(growing) is some(before)
+      and @as_piece(growing) is some(after) {
+    after.size == size
+      and (every at in 0..min(before.size, size) {
+        @block[after.offset + at] == (old @block)[before.offset + at]
+      })
+      and every at, byte in old @block { after.covers(at) or @block[at] == byte }
+  }
+
   growth = @growth_of(growing) else fail PieceError.released
   if size < 0 { fail Refusal.negative_size }
 
@@ -426,6 +519,16 @@ pub inline fn Arena.resize(edit self, growing: GrowingPiece, size: Int) fails Pi
 
 // Closes a growing piece, and returns an ordinary one with the same offset, size and bytes.
 pub fn Arena.finish(edit self, growing: GrowingPiece) -> Piece fails PieceError {
+  claim never allocates
+  claim if (old self).as_piece(growing) is some(piece) {
+    succeeds and result == piece and not @is_busy(growing.end)
+  } else {
+    fails :released and identical(self, old self)
+  }
+
+  claim if succeeds { @is_live(result) and @has_issued(result) }
+  claim @available() == (old self).available() and leaves_the_rest(growing.end, old self, self)
+
   growth = @growth_of(growing) else fail :released
   @stack(growing.end).growth = none
   growth.piece
@@ -433,6 +536,16 @@ pub fn Arena.finish(edit self, growing: GrowingPiece) -> Piece fails PieceError 
 
 // Closes a growing piece, and gives back all its room, with its padding.
 pub fn Arena.cancel(edit self, growing: GrowingPiece) fails PieceError {
+  // How much it gives back is claimed in proved.stet.
+  claim never allocates
+  claim if (old self).is_growing(growing) {
+    succeeds and not @is_busy(growing.end)
+  } else {
+    fails :released and identical(self, old self)
+  }
+
+  claim leaves_the_rest(growing.end, old self, self)
+
   growth = @growth_of(growing) else fail :released
 
   @record_peaks(growing.end)
@@ -464,26 +577,41 @@ inline fn Arena.holds(self, piece: Piece) -> Bool {
   }
 }
 
-// A piece of either kind. The trait is private, so a game can't call `place_in` or add a kind.
+type AnyPiece = ordinary(Piece) | growing(GrowingPiece)
+
+// Lets a game pass a piece of either kind as it is. It's private, so a game can't add a kind.
 trait Lendable {
-  // Where its bytes are now, if it's live.
-  place_in(self, arena: Arena) -> Piece?
+  as_any(self) -> AnyPiece
+    claim never panics
+    claim terminates
 }
 
 pub Piece is Lendable {
-  inline fn place_in(self, arena: Arena) -> Piece? {
-    if arena.is_live(self) { self } else { none }
-  }
+  inline fn as_any(self) -> AnyPiece { :ordinary(self) }
 }
 
 pub GrowingPiece is Lendable {
-  inline fn place_in(self, arena: Arena) -> Piece? { arena.growth_of(self)?.piece }
+  inline fn as_any(self) -> AnyPiece { :growing(self) }
+}
+
+// Where a piece's bytes are now, if it's live.
+inline fn Arena.place_of(self, piece: AnyPiece) -> Piece? {
+  claim if result is some(place) { place.offset + place.size <= @block.size }
+
+  place = match piece {
+    :ordinary(ordinary) => if @is_live(ordinary) { ordinary } else { return none }
+    :growing(growing) => (try @growth_of(growing)).piece
+  }
+
+  // The arena's claims rule this out, but they're too long for the callers' guards to use.
+  if place.offset + place.size > @block.size { never }
+  place
 }
 
 // The bytes of a live piece, growing or not, which can be edited in place if the arena can be. A
 // function that lends a place can't have claims, so this one's are in proved.stet.
 pub inline fn Arena.bytes(self, piece: any Lendable) -> edit [u8] fails PieceError {
-  place = piece.place_in(self) else fail :released
+  place = @place_of(piece.as_any()) else fail :released
   @block[place.offset..place.offset + place.size]
 }
 
@@ -501,8 +629,8 @@ pub inline fn Arena.edit_two<R: Any, E>(
     (old self).lends(a, at) or (old self).lends(b, at) or @block[at] == byte
   }
 
-  first = a.place_in(self) else fail PieceError.released
-  second = b.place_in(self) else fail PieceError.released
+  first = @place_of(a.as_any()) else fail PieceError.released
+  second = @place_of(b.as_any()) else fail PieceError.released
 
   if first.is_before(second) {
     @block[first.offset..].edit_split(second.offset - first.offset, (edit front, edit back) => {
@@ -550,7 +678,7 @@ pub spec fn Piece.covers(self, at: Int) -> Bool { @offset <= at < @offset + @siz
 
 // Whether a piece of either kind is live, and has a byte at this offset in the block.
 spec fn Arena.lends(self, piece: any Lendable, at: Int) -> Bool {
-  piece.place_in(self) is some(place) and place.covers(at)
+  @place_of(piece.as_any()) is some(place) and place.covers(at)
 }
 
 // Whether the end can still be rewound to this mark.
@@ -558,11 +686,43 @@ pub spec fn Arena.is_open(self, mark: Mark) -> Bool {
   @stack(mark.end).is_open(mark.depth, mark.serial)
 }
 
+// The aligned offset that puts a piece as near to an end's edge as it can be, room or no room.
+spec fn nearest_offset(end: End, edge: Int, size: Int, alignment: Int) -> Int {
+  if alignment < 1 { return edge }
+  match end {
+    :track => if edge % alignment == 0 { edge } else { edge + alignment - edge % alignment }
+    :scratch => edge - size - (edge - size).floor_mod(alignment)
+  }
+}
+
+// Whether one end could have these bytes without reaching into the other's.
+spec fn Arena.stays_clear(self, end: End, offset: Int, size: Int) -> Bool {
+  if end is :track { offset + size <= @scratch.edge } else { @track.edge <= offset }
+}
+
 // Whether an end has a growing piece open.
 pub spec fn Arena.is_busy(self, end: End) -> Bool { @stack(end).growth is not none }
 
+// The ordinary piece that a growing one would be if it were finished now, or none if it's released.
+pub spec fn Arena.as_piece(self, growing: GrowingPiece) -> Piece? {
+  stack = @stack(growing.end)
+  if stack.growth is some(growth) and stack.growths_started == growing.number {
+    growth.piece
+  } else {
+    none
+  }
+}
+
+// Whether a growing piece is still open.
+pub spec fn Arena.is_growing(self, growing: GrowingPiece) -> Bool { @as_piece(growing) is not none }
+
 // How many marks an end has open.
 pub spec fn Arena.open_marks(self, end: End) -> Int { @stack(end).depth }
+
+// How many marks and growing pieces the arena has ever made.
+pub spec fn Arena.numbers_used(self) -> Int {
+  @track.marks_made + @track.growths_started + @scratch.marks_made + @scratch.growths_started
+}
 
 // How many marks an end may have open at once.
 pub spec fn Arena.max_marks(self, end: End) -> Int { @stack(end).scopes.size - 1 }
@@ -578,18 +738,31 @@ spec fn Arena.is_plainly_live(self, piece: Piece) -> Bool {
 }
 
 // What stays true of a piece once this arena has handed it out. No later scope can have its serial,
-// and while its own scope is open, it's live and clear of all that the inner scopes could release.
+// and while its own scope is open, it's live and clear of all that the inner scopes could release,
+// and of all that its end's growing piece could move to or give back.
 pub spec fn Arena.has_issued(self, piece: Piece) -> Bool {
   stack = @stack(piece.end)
   piece.serial <= serial_for(piece.end, stack.marks_made)
     and if stack.is_open(piece.depth, piece.serial) {
-      @is_live(piece) and every inner in piece.depth + 1..=stack.depth {
-        match piece.end {
-          :track => piece.offset + piece.size <= stack.scopes[inner].edge_at_start
-          :scratch => stack.scopes[inner].edge_at_start <= piece.offset
-        }
-      }
+      @is_live(piece)
+        and (every inner in piece.depth + 1..=stack.depth {
+          piece.is_behind(stack.scopes[inner].edge_at_start)
+        })
+        and if stack.growth is some(growth) { piece.is_behind(growth.edge_at_start) }
     }
+}
+
+// Whether a piece lies between its own end of the block and this edge.
+spec fn Piece.is_behind(self, edge: Int) -> Bool {
+  match @end {
+    :track => @offset + @size <= edge
+    :scratch => edge <= @offset
+  }
+}
+
+// What stays true of a growing piece once this arena has started it.
+pub spec fn Arena.has_started(self, growing: GrowingPiece) -> Bool {
+  growing.number <= @stack(growing.end).growths_started
 }
 
 // What stays true of a mark once this arena has made it.
@@ -604,14 +777,20 @@ pub spec fn Arena.used_at(self, mark: Mark) -> Int {
   if mark.end is :track { edge } else { @block.size - edge }
 }
 
-// Whether all that was released or stale before still is, and each mark that's still open leads
-// back to the same edge.
+// Whether all that was released or stale before still is, each mark that's still open leads back to
+// the same edge, and each growing piece that's still open has the same start and alignment.
 pub spec fn only_released(before: Arena, after: Arena) -> Bool {
   (every piece: Piece {
     if before.has_issued(piece) {
       after.has_issued(piece) and if after.is_live(piece) { before.is_live(piece) }
     }
   })
+    and (every growing: GrowingPiece {
+      if before.has_started(growing) {
+        after.has_started(growing)
+          and if after.is_growing(growing) { has_same_start(before, after, growing) }
+      }
+    })
     and every mark: Mark {
       if before.has_made(mark) {
         after.has_made(mark)
@@ -622,10 +801,32 @@ pub spec fn only_released(before: Arena, after: Arena) -> Bool {
     }
 }
 
+spec fn has_same_start(before: Arena, after: Arena, growing: GrowingPiece) -> Bool {
+  before.is_growing(growing)
+    and before.stack(growing.end).growth is some(earlier)
+    and after.stack(growing.end).growth is some(later)
+    and later.edge_at_start == earlier.edge_at_start
+    and later.alignment == earlier.alignment
+}
+
+// Whether the other end is just as it was, and this one has the same marks and ordinary pieces.
+spec fn leaves_the_rest(end: End, before: Arena, after: Arena) -> Bool {
+  other: End = if end is :track { :scratch } else { :track }
+  identical(after.stack(other), before.stack(other))
+    and after.open_marks(end) == before.open_marks(end)
+    and (every mark: Mark { after.is_open(mark) == before.is_open(mark) })
+    and every piece: Piece {
+      if before.has_issued(piece) { after.is_live(piece) == before.is_live(piece) }
+    }
+}
+
 spec fn releases_nothing(before: Arena, after: Arena) -> Bool {
   (every piece: Piece {
     if before.is_live(piece) { after.is_live(piece) }
   })
+    and (every growing: GrowingPiece {
+      if before.is_growing(growing) { after.as_piece(growing) == before.as_piece(growing) }
+    })
     and every mark: Mark {
       if before.is_open(mark) { after.is_open(mark) }
     }

@@ -46,7 +46,8 @@ refused use-after-move 'var twin = arena' 'twin.rewind(frame)' 'arena.rewind(fra
 refused private-field 'arena.block.fill(1)'
 
 # An ordinary piece for an open growing one would outlive a cancel.
-refused not-public '_ = growing.place_in(arena)'
+refused not-public '_ = arena.growth_of(growing)'
+refused not-public '_ = arena.place_of(:growing(growing))'
 
 for field in piece.end piece.offset piece.size piece.depth piece.serial \
     frame.end frame.depth frame.serial growing.end growing.number; do
