@@ -423,11 +423,7 @@ pub fn only_its_holder_changes_a_piece(
   claim if succeeds { result }
 
   var arena = Arena(capacity, max_marks), others = List<Held>()
-  for step in steps[0] {
-    invariant every other in others { has_given(arena, other) }
-
-    play(edit arena, edit others, step)
-  }
+  for step in steps[0] { play(edit arena, edit others, step) }
 
   held = attempt(edit arena, maker) else return proof_only(true)
   values = match held {
