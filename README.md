@@ -26,18 +26,60 @@ fn main() {
 | Call | What it does |
 |-|-|
 | `Arena(capacity, max_marks = 64)` | Reserves all the memory that it will ever use: the block, and 32 bytes for each of `max_marks`. When those are large, the system only supplies their pages as they're first written. |
-| `allocate(end, size, alignment = 1)` | Returns a Piece from `:track` or `:scratch`, with its `offset` and `size`. The alignment is any number from 1 up, counted from the block's start. It fails with `:no_room`, `:negative_size` or `:alignment_below_one`. The bytes aren't cleared. |
+| `allocate(end, size, alignment = 1)` | Returns a Piece from `:track` or `:scratch`, with its `offset` and `size`. The alignment is any number from 1 up, counted from the block's start. It fails with `:negative_size`, `:alignment_below_one`, `:busy` or `:no_room`. The bytes aren't cleared. |
 | `bytes(piece)` | Lends the piece's bytes to read or edit in place. It fails with `:released` if the piece was rewound. |
 | `edit_two(a, b, f)` | Lends two pieces to a closure at once. Use it to fill one piece from another, since two calls of `bytes` would need a copy. It fails with `:released` or `:lent_twice`. |
-| `mark(end)` | Returns a Mark. It fails with `TooManyMarks` if that end has `max_marks` open already. |
+| `mark(end)` | Returns a Mark. It fails with `:busy` if that end has a growing piece open, or else with `TooManyMarks` if it has `max_marks` open already. |
 | `rewind(mark)` | Releases what the mark's end has handed out since the mark. That uses up the mark and any later ones at its end, so take a new mark in each frame. It fails with `StaleMark` for one that's used up. |
 | `is_live(piece)` | Says whether the piece is still allocated, even if its bytes have been handed out again. |
 | `capacity()`, `available()`, `used(end)` | Count bytes. Padding counts as used. |
 | `peak()`, `peak_of(end)` | The most that was ever in use at once, in all or at one end. |
 
-Use a piece or a mark only with the arena that it came from. Another arena may take it for one of its own, and is likely to if it's used the same way. So don't make a new arena for the next race. Mark both ends before you load the track, and rewind to those marks when the race is over. Whatever the game kept from that race is then refused.
+Use a piece, a growing piece or a mark only with the arena that it came from. Another arena may take it for one of its own, and is likely to if it's used the same way. So don't make a new arena for the next race. Mark both ends before you load the track, and rewind to those marks when the race is over. Whatever the game kept from that race is then refused.
 
 To size a block, run the race in a roomy one whose size is a multiple of all your alignments, and round `peak()` up to such a multiple too. The same race fits in that.
+
+## Growing pieces
+If you can't tell how long a list will be until you've built it, start a growing piece, resize it as you go, and finish it.
+
+```stet
+import games/racing_arena { Arena }
+
+const contact_size = 16
+
+fn main() {
+  var arena = Arena(1 << 20)
+  frame = arena.mark(:scratch)
+
+  list = arena.start_growing(:scratch, 16 * contact_size, alignment: 16)
+  var filled = 0
+  for contact in 0..5000 {
+    if filled == arena.size_of(list) { arena.resize(list, 2 * filled) }
+    arena.bytes(list).store_le32(filled, u32(contact))
+    filled += contact_size
+  }
+
+  arena.resize(list, filled)
+  contacts = arena.finish(list)
+
+  // This prints "kept 80000, used 80000, peak 131072".
+  Console.print("kept {contacts.size}, used {arena.used(:scratch)}, peak {arena.peak()}")
+  arena.rewind(frame)
+}
+```
+
+| Call | What it does |
+|-|-|
+| `start_growing(end, size, alignment = 1)` | Returns a GrowingPiece, which is placed or refused just as `allocate` would. It needs no mark, and doesn't count toward `max_marks`. |
+| `resize(growing, size)` | Puts it where it would be if it had been started at that size, and keeps its first bytes. A track piece stays at its offset, and a scratch piece may move. Added bytes aren't cleared. It fails with `:negative_size` or `:no_room`. Shrinking always works, and frees the room at once. |
+| `offset_of(growing)`, `size_of(growing)` | Its present offset and size. |
+| `bytes(growing)`, `edit_two(a, b, f)` | Lend its bytes as they do an ordinary piece's. Either or both of `a` and `b` may be growing. |
+| `finish(growing)` | Returns an ordinary Piece with the same offset, size and bytes. |
+| `cancel(growing)` | Gives back all its room, with its padding. |
+
+Each end has at most one open. While it does, `allocate`, `mark` and `start_growing` at that end fail with `:busy`, and the other end works as usual. Rewinding its end releases it. Once it's finished, cancelled or released, every use of it or of a copy fails with `:released`. It counts as in use while it's open, so the peaks remember the most room that it took.
+
+**To grow a long list cheaply at the scratch end,** double its size whenever it's full, and resize it to what you filled before you finish it, as above. A resize there may move all the bytes that it keeps, so adding one entry at a time takes time in proportion to the square of the list's length. Doubling moves less than three times the list's bytes in all, but the peak may then count up to twice its size. If that's too much, or a doubling is refused, grow by a smaller share, such as an eighth. At the track end nothing moves, so grow by just what you need.
 
 ## The demo
 demo/main.stet runs a race of 100,000 frames, with 360 requests in each, in a block of 128 KiB. It takes about a quarter of a second.
@@ -49,22 +91,31 @@ bench/main.stet runs 1,000,000 frames, with 400 requests in each, beside a track
 
     stet build bench/main.stet -o tmp/big_race && tmp/big_race
 
+bench/long_list.stet grows a list of 4,000,000 entries of 16 bytes, one at a time at the track end or by doubling at the scratch end. Either takes about 0.04 seconds.
+
 An alignment that's a power of two is quickest, and so is a piece from scratch's newest open mark. A Piece takes 32 bytes.
 
 ## What's proved
-These hold for any sizes and alignments. The ones about several calls are in proved.stet, and allow any allocations, marks, rewinds and writes in between, through `bytes` or `edit_two`.
+These hold for any sizes and alignments. The ones about several calls are in proved.stet, and allow any other calls in between: allocations, marks, rewinds, writes through `bytes` or `edit_two`, and starts, resizes, finishes and cancels.
 
 **Allocating**
-- Two live pieces never overlap. Each lies inside the block, has the size that was asked for, and is aligned as asked.
-- A request with a size of 0 or more and an alignment of 1 or more is granted exactly when it fits between the two ends, and skips less than one alignment of padding.
-- A refusal gives the first reason that applies, of `:negative_size`, `:alignment_below_one` and `:no_room`.
+- Two live pieces, growing or not, never overlap. Each lies inside the block, has the size that was asked for, and is aligned as asked.
+- A request with a size of 0 or more and an alignment of 1 or more, at an end that isn't busy, is granted exactly when it fits between the two ends, and skips less than one alignment of padding.
+- A refusal gives the first reason that applies, of `:negative_size`, `:alignment_below_one`, `:busy` and `:no_room`.
 
 **Marks**
-- A rewind leaves the other end, older pieces and older marks as they were. It gives back every byte and every mark taken at its end since the mark, and the pieces that it releases never become live again.
+- A rewind leaves the other end, older pieces and older marks as they were. It gives back every byte and every mark taken at its end since the mark, and the pieces that it releases never become live again. Those include its end's open growing piece, and any that were finished since the mark.
 - A rewind to an open mark always works, and a mark that was used up is refused for good.
-- A mark is refused exactly when its end has as many open as the `max_marks` that the arena was made with, and the refusal names that number.
+- A mark is refused as `:busy` exactly when its end has a growing piece open. Otherwise it's refused exactly when its end has as many open as the `max_marks` that the arena was made with, and the refusal names that number.
 
-**Bytes**
+**Growing pieces**
+- A start is placed or refused just as a request would be. So is a resize, as if the piece were being started at the new size. Shrinking always works.
+- A resize keeps the piece's first bytes, as many as the smaller of its two sizes, and writes nothing outside the piece's new place.
+- `finish` returns a live piece with the same offset, size and bytes. `cancel` leaves its end using what it did before the start. Both free the end for other requests.
+- None of those four calls changes the other end, a mark or whether an ordinary piece is live.
+- Once a growing piece is finished, cancelled or rewound, every use of it is refused as `:released`, for good and before any other reason.
+
+**Bytes,** for pieces of either kind
 - `bytes` lends exactly a live piece's own bytes, and refuses any other piece as `:released`.
 - `edit_two` lends exactly the two pieces' own bytes, in the order that they were named, and passes on the closure's result or failure. It refuses with `:released` exactly when one of them isn't live, and with `:lent_twice` exactly when both are and they overlap.
 - A write through either call changes nothing outside the pieces that were lent, and a refused call changes nothing at all.
@@ -75,21 +126,22 @@ These hold for any sizes and alignments. The ones about several calls are in pro
 
 **Every call**
 - Every call returns or is refused. None panics or loops forever, in any run of up to 2^56 calls from `Arena.new`.
-- A refused `allocate`, `mark` or `rewind` changes nothing, and none of those calls ever changes a byte of the block.
-- `allocate`, `mark`, `rewind`, `bytes` and `edit_two` never use the heap, unless your closure does.
-- No index or sum in the package goes out of range, apart from the count of an end's marks, which would take 2^56 of them and is checked at run time.
+- A refused call changes nothing. Only `resize` and your own writes ever change a byte of the block.
+- `allocate`, `mark`, `rewind`, `bytes`, `edit_two` and the calls for growing pieces never use the heap, unless your closure does.
+- No index or sum in the package goes out of range, apart from the counts of an end's marks and growing pieces, which would take 2^56 of them and are checked at run time.
 
 ### Where the proofs stop
-- The proofs are about one arena. A piece from another, even a released one, may pass for a live one, and a write through it can then damage this arena's pieces. It still can't reach outside the block. A mark from another, even a stale one, may pass for an open one, and a rewind to it then releases this arena's pieces.
+- The proofs are about one arena. A piece from another, even a released one, may pass for a live one, and a write through it can then damage this arena's pieces. It still can't reach outside the block. A growing piece from another may pass for this one's open one, and resize, finish or cancel it. A mark from another, even a stale one, may pass for an open one, and a rewind to it then releases this arena's pieces.
 - `edit_two` is proved for a closure that reads both pieces, leaves any values in them, and then returns or fails. Your own closure isn't part of the proof.
-- A method that's added later has to keep the limits and the peaks, leave the block's bytes alone, and revive no piece or mark. The other laws only cover it once it's added to proved.stet's `Step`.
+- A method that's added later has to keep the limits and the peaks, leave the block's bytes alone, and revive no piece, growing piece or mark. The other laws only cover it once it's added to proved.stet's `Step`.
 - Nothing is proved about a call of `Arena.new` that can't get its memory.
 
 ## What's only tested
-- **Time.** `allocate`, `mark` and `rewind` have no loops. A test runs them on large pieces with 100,000 marks open, and test/deep_rewind.sh times one rewind past 2,000,000 marks. Two more scripts run the demo's and the benchmark's whole races.
+- **Time.** `allocate`, `mark` and `rewind` have no loops. A test runs them on large pieces with 100,000 marks open, and test/deep_rewind.sh times one rewind past 2,000,000 marks. Two more scripts run the demo's and the benchmark's whole races. A test starts, resizes, finishes and cancels large growing pieces in the same way, and test/long_list.sh times the long list.
+- **This page's examples,** which test/readme.sh runs.
 - **Sizing a block by its peak,** as described above (tests/sizing.tests).
-- **What a game can't write.** It doesn't compile if it edits a piece's or a mark's fields, copies an arena, or keeps lent bytes past a rewind (test/misuse.sh).
+- **What a game can't write.** It doesn't compile if it edits the fields of a piece, a growing piece or a mark, copies an arena, or keeps lent bytes past a rewind or a cancel (test/misuse.sh).
 - **The refusals' wording,** and the default of 64 for `max_marks`.
-- **That the tuning changed no answer.** tests/same_answers.tests compares the calls with the arena as it was before it was tuned, and mixes in another arena's pieces and marks.
+- **That the tuning changed no answer,** and that growing pieces change none for a game that starts none. tests/same_answers.tests compares the calls with the arena as it was before both, and mixes in another arena's pieces and marks.
 
 tests/model.tests also compares the calls with a plain model that shares no code with the arena. The figures for speed and memory were measured by hand, and nothing checks them.
