@@ -71,7 +71,7 @@ pub type PieceError = released | lent_twice
 PieceError is Shown {
   fn text(self) -> Text {
     match self {
-      :released => "the piece was released by a rewind"
+      :released => "the piece was already released"
       :lent_twice => "the same bytes can't be lent twice at once"
     }
   }

@@ -67,7 +67,7 @@ test "each refusal says why" {
   expect "{Refusal.alignment_below_one}" == "a piece's alignment has to be at least 1"
   expect "{Refusal.no_room}" == "the piece doesn't fit between the arena's two ends"
   expect "{Refusal.busy}" == "this end has a growing piece that isn't finished or cancelled yet"
-  expect "{PieceError.released}" == "the piece was released by a rewind"
+  expect "{PieceError.released}" == "the piece was already released"
   expect "{PieceError.lent_twice}" == "the same bytes can't be lent twice at once"
   expect "{StaleMark {}}" == "the arena was already rewound to this mark or past it"
   expect "{TooManyMarks { max_marks: 3 }}"

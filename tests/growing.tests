@@ -69,6 +69,20 @@ test "a closed growing piece stays released when a new one is open in its place"
   expect arena.cancel(closed) fails :released
 }
 
+test "a cancelled piece and a rewound one are refused in the same words" {
+  var arena = Arena(16), refusals = List<Text>()
+  growing = arena.start_growing(:track, 4)
+  arena.cancel(growing)
+  arena.cancel(growing) catch refusal { refusals.push("{refusal}") }
+
+  frame = arena.mark(:scratch)
+  piece = arena.allocate(:scratch, 4)
+  arena.rewind(frame)
+  _ = arena.bytes(piece) catch refusal { refusals.push("{refusal}") }
+
+  expect refusals == ["the piece was already released", "the piece was already released"]
+}
+
 test "only a rewind of its own end releases a growing piece" {
   (end, other_end) = each((End.track, End.scratch), (End.scratch, End.track))
   var arena = Arena(64)
