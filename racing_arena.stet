@@ -58,7 +58,7 @@ TooManyMarks is Shown {
   }
 }
 
-// The end was already rewound to this mark, or to an older one.
+// The end was already rewound to this mark or to an older one, or the arena was reset since.
 pub data StaleMark {}
 
 StaleMark is Shown {
@@ -82,22 +82,22 @@ PieceError is Shown {
 type Scope { serial: Int, edge_at_start: Size }
 
 // The track's serials are even and scratch's are odd, so comparing two also compares their ends.
-inline fn serial_for(end: End, marks_made: Size) -> Int { 2 * marks_made + Int(end) }
+inline fn serial_for(end: End, scopes_opened: Size) -> Int { 2 * scopes_opened + Int(end) }
 
 // An open growing piece, with the ordinary piece that it would be if it were finished now. The game
 // mustn't get that piece any sooner, since it could pass for live after its bytes were given back.
 type Growth { piece: Piece, alignment: Int, edge_at_start: Size } where alignment >= 1
 
 // The bookkeeping for one end. Its edge is the offset where its bytes meet the free ones. The open
-// scopes are `scopes[..=depth]`, and the first of them has no mark and never closes. Nearly every
-// call needs the innermost one's serial, so `serial` is a copy of it. An open growing piece is
-// always the last that was started, and nothing lies between it and the edge.
+// scopes are `scopes[..=depth]`, and the first of them has no mark, so only a reset closes it.
+// Nearly every call needs the innermost one's serial, so `serial` is a copy of it. An open growing
+// piece is always the last that was started, and nothing lies between it and the edge.
 type Stack {
   edge: Size,
   scopes: List<Scope>,
   depth: u32 = 0,
   serial: Int,
-  marks_made: Size = 0,
+  scopes_opened: Size = 0,
   farthest_edge: Size,
   growth: Growth? = none,
   growths_started: Size = 0,
@@ -106,7 +106,7 @@ type Stack {
 
   // Serials rise with depth.
   claim every inner in 0..=@depth {
-    @scopes[inner].serial / 2 <= @marks_made
+    @scopes[inner].serial / 2 <= @scopes_opened
       and every outer in 0..inner { @scopes[outer].serial < @scopes[inner].serial }
   }
 
@@ -121,6 +121,18 @@ fn Stack.new(end: End, edge: Size, max_marks: u32) -> Stack {
   serial = serial_for(end, 0)
   scopes[0] = Scope { serial, edge_at_start: edge }
   Stack { edge, scopes, serial, farthest_edge: edge }
+}
+
+// Closes every scope, and opens a new first one. The counts of scopes and growing pieces carry on,
+// or else the next race's pieces and marks would be numbered just like the last one's.
+fn Stack.reset(edit self, end: End, edge: Size) {
+  @edge = edge
+  @farthest_edge = edge
+  @growth = none
+  @depth = 0
+  @scopes_opened += 1
+  @serial = serial_for(end, @scopes_opened)
+  @scopes[0] = Scope { serial: @serial, edge_at_start: edge }
 }
 
 inline fn Stack.is_open(self, depth: u32, serial: Int) -> Bool {
@@ -192,8 +204,8 @@ pub unique type Arena { block: List<u8>, track: Stack, scratch: Stack, least_ava
   // them.
   claim every pub method except [bytes, edit_two, resize] { @block == old @block }
 
-  // A peak rises to meet what's in use after each call, and never moves otherwise.
-  claim every pub method except [bytes] {
+  // A peak rises to meet what's in use after each call, and only a reset moves it otherwise.
+  claim every pub method except [bytes, reset] {
     @peak() == max((old self).peak(), @used(:track) + @used(:scratch))
       and every end: End { @peak_of(end) == max((old self).peak_of(end), @used(end)) }
   }
@@ -239,10 +251,10 @@ pub fn Arena.used(self, end: End) -> Size {
   }
 }
 
-// The most bytes that were ever in use at once, at both ends together.
+// The most bytes that both ends together have held at once since the arena was made or reset.
 pub fn Arena.peak(self) -> Size { @capacity() - min(@least_available, @available()) }
 
-// The most bytes that one end has ever held.
+// The most bytes that one end has held since the arena was made or reset.
 pub fn Arena.peak_of(self, end: End) -> Size {
   match end {
     :track => max(@track.farthest_edge, @track.edge)
@@ -250,7 +262,7 @@ pub fn Arena.peak_of(self, end: End) -> Size {
   }
 }
 
-// Has to come before anything that may give some of an end's bytes back.
+// Has to come before anything that may give some of an end's bytes back, apart from a reset.
 inline fn Arena.record_peaks(edit self, end: End) {
   @least_available = min(@least_available, @scratch.edge - @track.edge)
   edit stack = @stack(end)
@@ -346,7 +358,7 @@ pub inline fn Arena.allocate(edit self, end: End, size: Int, alignment: Int = 1)
 }
 
 // Marks one end, so that `rewind` can release whatever is allocated there from now on. The mark
-// stays open until the end is rewound to it or to an older one.
+// stays open until the end is rewound to it or to an older one, or the arena is reset.
 pub inline fn Arena.mark(edit self, end: End) -> Mark fails Refusal | TooManyMarks {
   claim never allocates
   claim fails == ((old self).is_busy(end) or (old self).open_marks(end) == @max_marks(end))
@@ -368,8 +380,8 @@ pub inline fn Arena.mark(edit self, end: End) -> Mark fails Refusal | TooManyMar
   if stack.depth == stack.scopes.size - 1 { fail TooManyMarks { max_marks: stack.depth } }
 
   stack.depth += 1
-  stack.marks_made += 1
-  stack.serial = serial_for(end, stack.marks_made)
+  stack.scopes_opened += 1
+  stack.serial = serial_for(end, stack.scopes_opened)
   stack.scopes[stack.depth] = Scope { serial: stack.serial, edge_at_start: stack.edge }
   Mark { end, depth: stack.depth, serial: stack.serial }
 }
@@ -401,8 +413,22 @@ pub inline fn Arena.rewind(edit self, mark: Mark) fails StaleMark {
   stack.serial = stack.scopes[stack.depth].serial
 }
 
+// Empties both ends for the next race, and starts the peaks again from 0. Every piece from before,
+// growing or not, is released, and every mark is stale. The bytes aren't cleared.
+pub fn Arena.reset(edit self) {
+  claim never allocates
+  claim @available() == @capacity() and @peak() == 0
+  claim every end: End {
+    @peak_of(end) == 0 and @open_marks(end) == 0 and not @is_busy(end)
+  }
+
+  @track.reset(:track, 0)
+  @scratch.reset(:scratch, @block.size)
+  @least_available = @block.size
+}
+
 // Opens a growing piece, which is placed or refused just as `allocate` would. Its end is then busy
-// until the piece is finished, cancelled or released by a rewind.
+// until the piece is finished, cancelled or released by a rewind or a reset.
 pub fn Arena.start_growing(edit self, end: End, size: Int, alignment: Int = 1) -> GrowingPiece
     fails Refusal {
   // Where it's placed, and when it's refused, is claimed in proved.stet.
@@ -721,7 +747,7 @@ pub spec fn Arena.open_marks(self, end: End) -> Int { @stack(end).depth }
 
 // How many marks and growing pieces the arena has ever made.
 pub spec fn Arena.numbers_used(self) -> Int {
-  @track.marks_made + @track.growths_started + @scratch.marks_made + @scratch.growths_started
+  @track.scopes_opened + @track.growths_started + @scratch.scopes_opened + @scratch.growths_started
 }
 
 // How many marks an end may have open at once.
@@ -742,7 +768,7 @@ spec fn Arena.is_plainly_live(self, piece: Piece) -> Bool {
 // and of all that its end's growing piece could move to or give back.
 pub spec fn Arena.has_issued(self, piece: Piece) -> Bool {
   stack = @stack(piece.end)
-  piece.serial <= serial_for(piece.end, stack.marks_made)
+  piece.serial <= serial_for(piece.end, stack.scopes_opened)
     and if stack.is_open(piece.depth, piece.serial) {
       @is_live(piece)
         and (every inner in piece.depth + 1..=stack.depth {
@@ -767,7 +793,7 @@ pub spec fn Arena.has_started(self, growing: GrowingPiece) -> Bool {
 
 // What stays true of a mark once this arena has made it.
 pub spec fn Arena.has_made(self, mark: Mark) -> Bool {
-  mark.serial <= serial_for(mark.end, @stack(mark.end).marks_made)
+  mark.serial <= serial_for(mark.end, @stack(mark.end).scopes_opened)
 }
 
 // How many bytes an open mark's end will hold after a rewind to it.

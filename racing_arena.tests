@@ -165,7 +165,7 @@ test "another arena's mark or piece can't reach past what this one has handed ou
   expect small.rewind(large.mark(end)) fails StaleMark {}
 }
 
-// This is README.md's way to start again. With a new arena, the old piece and marks would all work.
+// With a new arena for the second race, the old piece and marks would all work.
 test "a game that rewinds both ends between races has the last race's pieces and marks refused" {
   end = each(End.all)
   var arena = Arena(100)
