@@ -106,6 +106,7 @@ type Step =
   | resize_to_anything(u8, Int)
   | finish(u8)
   | cancel(u8)
+  | reset
 
 data GaveUp {}
 
@@ -307,6 +308,16 @@ fn Trial.rewind(edit self, back: u8) {
   }
 }
 
+// The model starts again as a new one. The trial keeps its pieces and marks, and goes on trying
+// them.
+fn Trial.reset(edit self) {
+  @arena.reset()
+  @model = Model { capacity: @model.capacity, max_marks: @model.max_marks }
+  @peak = 0
+  @track_peak = 0
+  @scratch_peak = 0
+}
+
 fn Trial.compare(edit self) {
   track = @model.used(:track)
   scratch = @model.used(:scratch)
@@ -354,6 +365,7 @@ fn run(capacity: Size, max_marks: u32, steps: [Step]) {
       :resize_to_anything(back, size) => trial.resize(number, back, size)
       :finish(back) => trial.finish(number, back)
       :cancel(back) => trial.cancel(back)
+      :reset => trial.reset()
     }
 
     trial.compare()
@@ -405,4 +417,27 @@ test "the arena agrees with the model while both ends grow in a crowded block" {
   }
 
   run(40 + rng.below(100), 4, steps)
+}
+
+// Each race repeats the same steps, so its pieces and marks lie just where the last one's did. The
+// steps count far enough back to pick those too.
+test "the arena agrees with the model through several races" {
+  var rng = random.new(each(1..=40))
+  race = List.filled_by(30, _ => {
+    end = End.all[rng.below(2)]
+    back = u8(rng.below(8))
+    match rng.below(12) {
+      0 | 1 => Step.mark(end)
+      2 => Step.rewind(back)
+      3 => Step.write(back)
+      4 => Step.edit_two(back, u8(rng.below(8)), false)
+      5 => Step.start(end, rng.below(10), 1 + rng.below(16))
+      6 => Step.resize(back, rng.below(25))
+      7 => Step.finish(back)
+      8 => Step.cancel(back)
+      else => Step.allocate(end, rng.below(10), 1 + rng.below(16))
+    }
+  })
+
+  run(40 + rng.below(100), u32(rng.below(4)), race + [:reset] + race + [:reset] + race)
 }
