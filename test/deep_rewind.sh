@@ -1,6 +1,6 @@
 #!/bin/sh
-# Checks that a rewind's time doesn't grow with what it releases. A test's clock is simulated, so
-# this takes a built program.
+# Checks that a rewind's or a reset's time doesn't grow with what it releases. A test's clock is
+# simulated, so this takes a built program.
 set -e
 
 folder=$(mktemp -d)

@@ -125,3 +125,14 @@ test "the last race's growing piece can't touch the one that took its place" {
   expect arena.cancel(released) fails :released
   expect arena.size_of(successor) == 4
 }
+
+// If a reset visited each byte, or the room for each mark, this would run far past its time limit.
+test "a reset's time doesn't grow with the block or the limit on marks" {
+  var arena = Arena(1 << 24, max_marks: 200_000)
+  for _ in 0..100_000 {
+    _ = arena.allocate(:track, 1 << 23)
+    _ = arena.start_growing(:scratch, 1 << 23)
+    arena.reset()
+    expect arena.available() == 1 << 24
+  }
+}
