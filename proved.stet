@@ -24,6 +24,7 @@ pub type Step =
   | resize(GrowingPiece, Int)
   | finish(GrowingPiece)
   | cancel(GrowingPiece)
+  | reset
 
 fn allocate(edit arena: Arena, request: Request) -> Piece {
   arena.allocate(request.end, request.size, request.alignment)
@@ -177,7 +178,7 @@ spec fn are_apart(a: Piece, b: Piece) -> Bool {
 // Takes one step, which may be refused. Returns the piece that it allocated, started or finished.
 fn attempt(edit arena: Arena, step: Step) -> Held? {
   claim only_released(old arena, arena)
-  claim arena.numbers_used() <= (old arena).numbers_used() + 1
+  claim every end: End { arena.numbers_used(end) <= (old arena).numbers_used(end) + 1 }
   claim if result is some(held) { has_given(arena, held) }
   claim if result is some(:growing(growing)) { not (old arena).has_started(growing) }
   claim if result is some(:ordinary(piece)) {
@@ -216,6 +217,7 @@ fn attempt(edit arena: Arena, step: Step) -> Held? {
     :resize(growing, size) => arena.resize(growing, size) catch _ { return none }
     :finish(growing) => return :ordinary(arena.finish(growing) catch _ { return none })
     :cancel(growing) => arena.cancel(growing) catch _ { return none }
+    :reset => arena.reset()
   }
 
   none
@@ -228,7 +230,9 @@ fn run(edit arena: Arena, steps: [Step]) {
   claim has_same_limits(old arena, arena)
 
   for done, step in steps {
-    invariant arena.numbers_used() <= (old arena).numbers_used() + done
+    invariant every end: End {
+      arena.numbers_used(end) <= (old arena).numbers_used(end) + done
+    }
 
     _ = attempt(edit arena, step)
   }
@@ -375,7 +379,8 @@ pub fn max_marks_is_the_limit(
   proof_only(open < max_marks)
 }
 
-// The peaks are what a game would get by asking what's in use after every call.
+// The peaks are what a game would get by asking what's in use after every call, and starting again
+// from 0 at each reset.
 pub fn peaks_are_the_most_ever_used(
   capacity: Size,
   max_marks: u32,
@@ -389,6 +394,11 @@ pub fn peaks_are_the_most_ever_used(
     invariant arena.peak() == most_in_all and arena.peak_of(end) == most_at_end
 
     _ = attempt(edit arena, step)
+    if step is :reset {
+      most_in_all = 0
+      most_at_end = 0
+    }
+
     most_in_all = max(most_in_all, arena.used(:track) + arena.used(:scratch))
     most_at_end = max(most_at_end, arena.used(end))
   }
@@ -579,9 +589,43 @@ pub fn rewind_releases_finished_pieces_for_good(
   not arena.is_live(piece)
 }
 
+// Rule 5 across a reset. This is about any piece, whether it was allocated, started or finished.
+pub fn reset_releases_every_piece_for_good(
+  edit arena: Arena,
+  maker: Step,
+  steps: [List<Step>; 2],
+) -> ProofOnly<Bool> {
+  claim result
+
+  held = attempt(edit arena, maker) else return proof_only(true)
+  run(edit arena, steps[0])
+  arena.reset()
+
+  // `run` keeps a piece released if the arena handed it out.
+  prove has_given(arena, held) and place_of(arena, held) is none
+  run(edit arena, steps[1])
+
+  proof_only(place_of(arena, held) is none)
+}
+
+pub fn reset_makes_every_mark_stale_for_good(
+  edit arena: Arena,
+  end: End,
+  steps: [List<Step>; 2],
+) -> Bool {
+  claim if succeeds { result }
+
+  mark = arena.mark(end)
+  run(edit arena, steps[0])
+  arena.reset()
+  run(edit arena, steps[1])
+
+  refuses(edit arena, mark)
+}
+
 // The other claims are about calls that return, so a call that stopped the game would meet them
 // all. This starts from a new arena, since a list of steps is too short to overflow the counts of
-// marks and growing pieces.
+// scopes and growing pieces.
 pub fn every_call_returns(
   capacity: Size,
   max_marks: u32,

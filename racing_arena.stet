@@ -745,9 +745,9 @@ pub spec fn Arena.is_growing(self, growing: GrowingPiece) -> Bool { @as_piece(gr
 // How many marks an end has open.
 pub spec fn Arena.open_marks(self, end: End) -> Int { @stack(end).depth }
 
-// How many marks and growing pieces the arena has ever made.
-pub spec fn Arena.numbers_used(self) -> Int {
-  @track.scopes_opened + @track.growths_started + @scratch.scopes_opened + @scratch.growths_started
+// How many marks, resets and growing pieces an end has ever had.
+pub spec fn Arena.numbers_used(self, end: End) -> Int {
+  @stack(end).scopes_opened + @stack(end).growths_started
 }
 
 // How many marks an end may have open at once.
