@@ -2,7 +2,8 @@
 // from any arena, and let any steps happen between their own calls, with any marks and pieces, even
 // stale or made-up ones.
 import ./racing_arena {
-  Arena, End, GrowingPiece, Mark, Piece, PieceError, Refusal, TooManyMarks, only_released,
+  Arena, End, GrowingPiece, Mark, Piece, PieceError, Refusal, StaleMark, TooManyMarks,
+  only_released,
 }
 
 pub data Request { end: End, size: Int, alignment: Int }
@@ -621,6 +622,136 @@ pub fn reset_makes_every_mark_stale_for_good(
   run(edit arena, steps[1])
 
   refuses(edit arena, mark)
+}
+
+// A call in a race. It names a piece or a mark by its position among those that the race was given,
+// so the same race can be run in two arenas.
+pub type Call =
+  | allocate(Request)
+  | mark(End)
+  | rewind(Size)
+  | write(Size, List<u8>)
+  | lend_two(Size, Size)
+  | start(Request)
+  | resize(Size, Int)
+  | finish(Size)
+  | cancel(Size)
+  | locate(Size)
+  | reset
+
+type Given { pieces: List<Held> = [], marks: List<Mark> = [] }
+
+// What a call tells the game, apart from the values of any bytes.
+type Reply =
+  | done
+  | placed(Size, Size)
+  | refused(Refusal)
+  | unusable(PieceError)
+  | too_many(TooManyMarks)
+  | stale
+
+// A call is left out if the race wasn't given what it names.
+fn make(edit arena: Arena, edit given: Given, call: Call) -> Reply
+    fails Refusal | PieceError | TooManyMarks | StaleMark {
+  match call {
+    :allocate(request) => given.pieces.push(:ordinary(allocate(edit arena, request)))
+    :mark(end) => given.marks.push(arena.mark(end))
+    :rewind(at) => if given.marks.get(at) is some(mark) { arena.rewind(mark) }
+    :write(at, values) => if given.pieces.get(at) is some(held) { write(edit arena, held, values) }
+    :lend_two(first, second) => {
+      if given.pieces.get(first) is some(a) and given.pieces.get(second) is some(b) {
+        lend_two(edit arena, a, b, (edit into, edit from) => overwrite(edit into, from))
+      }
+    }
+    :start(request) => given.pieces.push(:growing(start(edit arena, request)))
+    :resize(at, size) => {
+      if given.pieces.get(at) is some(:growing(growing)) { arena.resize(growing, size) }
+    }
+    :finish(at) => {
+      if given.pieces.get(at) is some(:growing(growing)) {
+        given.pieces.push(:ordinary(arena.finish(growing)))
+      }
+    }
+    :cancel(at) => if given.pieces.get(at) is some(:growing(growing)) { arena.cancel(growing) }
+    :locate(at) => match given.pieces.get(at) {
+      some(:ordinary(piece)) => return :placed(piece.offset, piece.size)
+      some(:growing(growing)) => return :placed(arena.offset_of(growing), arena.size_of(growing))
+      none => {}
+    }
+    :reset => arena.reset()
+  }
+
+  :done
+}
+
+fn reply_to(edit arena: Arena, edit given: Given, call: Call) -> Reply {
+  make(edit arena, edit given, call) catch refusal {
+    match refusal {
+      Refusal(reason) => :refused(reason)
+      PieceError(reason) => :unusable(reason)
+      TooManyMarks(limit) => :too_many(limit)
+      StaleMark(_) => :stale
+    }
+  }
+}
+
+spec fn are_in_step(a: Arena, from_a: Given, b: Arena, from_b: Given) -> Bool {
+  a.is_like(b)
+    and from_a.pieces.size == from_b.pieces.size
+    and from_a.marks.size == from_b.marks.size
+    and (every at, held in from_a.pieces {
+      match (held, from_b.pieces[at]) {
+        (:ordinary(ours), :ordinary(theirs)) => a.matches_piece(ours, b, theirs)
+        (:growing(ours), :growing(theirs)) => a.matches_growing(ours, b, theirs)
+        else => false
+      }
+    })
+    and every at, mark in from_a.marks { a.matches_mark(mark, b, from_b.marks[at]) }
+}
+
+fn reply_alike(
+  edit a: Arena,
+  edit from_a: Given,
+  edit b: Arena,
+  edit from_b: Given,
+  call: Call,
+) -> Bool {
+  proved require are_in_step(a, from_a, b, from_b)
+
+  claim result by { cases call }
+  claim are_in_step(a, from_a, b, from_b) by { cases call }
+
+  reply_to(edit a, edit from_a, call) == reply_to(edit b, edit from_b, call)
+}
+
+// Whatever came before a reset, each call after it gets the reply that it would get in a new arena,
+// and the race ends with the same usage and peaks. It may end after any call.
+pub fn race_after_a_reset_goes_as_in_a_new_arena(
+  capacity: Size,
+  max_marks: u32,
+  earlier: [Step],
+  race: [Call],
+  end: End,
+) -> Bool {
+  claim result
+
+  var reused = Arena(capacity, max_marks), from_reused = Given {}
+  run(edit reused, earlier)
+  reused.reset()
+
+  var fresh = Arena(capacity, max_marks), from_fresh = Given {}
+  for call in race {
+    invariant are_in_step(reused, from_reused, fresh, from_fresh)
+
+    if not reply_alike(edit reused, edit from_reused, edit fresh, edit from_fresh, call) {
+      return false
+    }
+  }
+
+  reused.available() == fresh.available()
+    and reused.used(end) == fresh.used(end)
+    and reused.peak() == fresh.peak()
+    and reused.peak_of(end) == fresh.peak_of(end)
 }
 
 // The other claims are about calls that return, so a call that stopped the game would meet them

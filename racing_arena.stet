@@ -699,6 +699,62 @@ pub spec fn Arena.has_same_layout(self, other: Arena) -> Bool {
     and @least_available == other.least_available
 }
 
+// Whether two arenas differ in nothing but their bytes, and where their numbering has got to.
+pub spec fn Arena.is_like(self, other: Arena) -> Bool {
+  @block.size == other.block.size
+    and @track.is_like(other.track)
+    and @scratch.is_like(other.scratch)
+    and @least_available == other.least_available
+}
+
+spec fn Stack.is_like(self, other: Stack) -> Bool {
+  @edge == other.edge
+    and @farthest_edge == other.farthest_edge
+    and @depth == other.depth
+    and @scopes.size == other.scopes.size
+    and (every depth in 0..=@depth {
+      @scopes[depth].edge_at_start == other.scopes[depth].edge_at_start
+        and @age(@scopes[depth].serial) == other.age(other.scopes[depth].serial)
+    })
+    and if @growth is some(ours) {
+      other.growth is some(theirs)
+        and ours.piece.size == theirs.piece.size
+        and ours.alignment == theirs.alignment
+        and ours.edge_at_start == theirs.edge_at_start
+    } else {
+      other.growth is none
+    }
+}
+
+// A serial counted back from its end's newest, which doesn't depend on earlier races.
+spec fn Stack.age(self, serial: Int) -> Int { 2 * @scopes_opened - serial }
+
+// Whether a piece is to this arena what another piece is to another arena.
+pub spec fn Arena.matches_piece(self, ours: Piece, other: Arena, theirs: Piece) -> Bool {
+  ours.end == theirs.end
+    and ours.offset == theirs.offset
+    and ours.size == theirs.size
+    and ours.depth == theirs.depth
+    and @stack(ours.end).age(ours.serial) == other.stack(ours.end).age(theirs.serial)
+}
+
+pub spec fn Arena.matches_growing(
+  self,
+  ours: GrowingPiece,
+  other: Arena,
+  theirs: GrowingPiece,
+) -> Bool {
+  ours.end == theirs.end
+    and @stack(ours.end).growths_started - ours.number
+      == other.stack(ours.end).growths_started - theirs.number
+}
+
+pub spec fn Arena.matches_mark(self, ours: Mark, other: Arena, theirs: Mark) -> Bool {
+  ours.end == theirs.end
+    and ours.depth == theirs.depth
+    and @stack(ours.end).age(ours.serial) == other.stack(ours.end).age(theirs.serial)
+}
+
 // Whether one of the piece's bytes is at this offset in the block.
 pub spec fn Piece.covers(self, at: Int) -> Bool { @offset <= at < @offset + @size }
 
