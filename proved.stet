@@ -718,8 +718,8 @@ fn reply_alike(
 ) -> Bool {
   proved require are_in_step(a, from_a, b, from_b)
 
-  claim result by { cases call }
-  claim are_in_step(a, from_a, b, from_b) by { cases call }
+  claim result
+  claim are_in_step(a, from_a, b, from_b)
 
   reply_to(edit a, edit from_a, call) == reply_to(edit b, edit from_b, call)
 }
