@@ -27,17 +27,41 @@ fn main() {
 |-|-|
 | `Arena(capacity, max_marks = 64)` | Reserves all the memory that it will ever use: the block, and 32 bytes for each of `max_marks`. When those are large, the system only supplies their pages as they're first written. |
 | `allocate(end, size, alignment = 1)` | Returns a Piece from `:track` or `:scratch`, with its `offset` and `size`. The alignment is any number from 1 up, counted from the block's start. It fails with `:negative_size`, `:alignment_below_one`, `:busy` or `:no_room`. The bytes aren't cleared. |
-| `bytes(piece)` | Lends the piece's bytes to read or edit in place. It fails with `:released` if the piece was rewound. |
+| `bytes(piece)` | Lends the piece's bytes to read or edit in place. It fails with `:released` if a rewind or a reset has released the piece. |
 | `edit_two(a, b, f)` | Lends two pieces to a closure at once. Use it to fill one piece from another, since two calls of `bytes` would need a copy. It fails with `:released` or `:lent_twice`. |
 | `mark(end)` | Returns a Mark. It fails with `:busy` if that end has a growing piece open, or else with `TooManyMarks` if it has `max_marks` open already. |
 | `rewind(mark)` | Releases what the mark's end has handed out since the mark. That uses up the mark and any later ones at its end, so take a new mark in each frame. It fails with `StaleMark` for one that's used up. |
+| `reset()` | Empties both ends for the next race, with their marks and growing pieces, and starts the peaks again from 0. It's never refused. The bytes aren't cleared. |
 | `is_live(piece)` | Says whether the piece is still allocated, even if its bytes have been handed out again. |
 | `capacity()`, `available()`, `used(end)` | Count bytes. Padding counts as used. |
-| `peak()`, `peak_of(end)` | The most that was ever in use at once, in all or at one end. |
+| `peak()`, `peak_of(end)` | The most that was in use at once since the arena was made or last reset, in all or at one end. |
 
-Use a piece, a growing piece or a mark only with the arena that it came from. Another arena may take it for one of its own, and is likely to if it's used the same way. So don't make a new arena for the next race. Mark both ends before you load the track, and rewind to those marks when the race is over. Whatever the game kept from that race is then refused.
+Use a piece, a growing piece or a mark only with the arena that it came from. Another arena may take it for one of its own, and is likely to if it's used the same way. So don't make a new arena for the next race, but reset the one that you have.
 
-To size a block, run the race in a roomy one whose size is a multiple of all your alignments, and round `peak()` up to such a multiple too. The same race fits in that.
+To size a block, run the race in a roomy one whose size is a multiple of all your alignments, and round `peak()` up to such a multiple too. The same race fits in that. For several races, take the largest of their peaks.
+
+## Starting the next race
+When a race is over, read its peaks if you want them, and then call `reset`. It needs no mark, and works even while a growing piece is open.
+
+```stet
+import games/racing_arena { Arena }
+
+fn main() {
+  var arena = Arena(1024), peaks = List<Int>()
+  for track_size in [700, 100] {
+    _ = arena.allocate(:track, track_size)
+    _ = arena.allocate(:scratch, 50)
+
+    peaks.push(arena.peak())
+    arena.reset()
+  }
+
+  // This prints "peaks [750, 150], available 1024".
+  Console.print("peaks {peaks}, available {arena.available()}")
+}
+```
+
+The next race gets the same offsets, refusals and peaks as it would in a new arena with the same capacity and `max_marks`. Whatever the game kept from an earlier race is refused: a piece of either kind as `:released`, and a mark with `StaleMark`.
 
 ## Growing pieces
 If you can't tell how long a list will be until you've built it, start a growing piece, resize it as you go, and finish it.
@@ -77,7 +101,7 @@ fn main() {
 | `finish(growing)` | Returns an ordinary Piece with the same offset, size and bytes. |
 | `cancel(growing)` | Gives back all its room, with its padding. |
 
-Each end has at most one open. While it does, `allocate`, `mark` and `start_growing` at that end fail with `:busy`, and the other end works as usual. Rewinding its end releases it. Once it's finished, cancelled or released, every use of it or of a copy fails with `:released`. It counts as in use while it's open, so the peaks remember the most room that it took.
+Each end has at most one open. While it does, `allocate`, `mark` and `start_growing` at that end fail with `:busy`, and the other end works as usual. Rewinding its end releases it, and so does a reset. Once it's finished, cancelled or released, every use of it or of a copy fails with `:released`. It counts as in use while it's open, so the peaks remember the most room that it took.
 
 **To grow a long list cheaply at the scratch end,** double its size whenever it's full, and resize it to what you filled before you finish it, as above. A resize there may move all the bytes that it keeps, so adding one entry at a time takes time in proportion to the square of the list's length. Doubling moves less than three times the list's bytes in all, but the peak may then count up to twice its size. If that's too much, or a doubling is refused, grow by a smaller share, such as an eighth. At the track end nothing moves, so grow by just what you need.
 
@@ -96,7 +120,7 @@ bench/long_list.stet grows a list of 4,000,000 entries of 16 bytes, one at a tim
 An alignment that's a power of two is quickest, and so is a piece from scratch's newest open mark. A Piece takes 32 bytes.
 
 ## What's proved
-These hold for any sizes and alignments. The ones about several calls are in proved.stet, and allow any other calls in between: allocations, marks, rewinds, writes through `bytes` or `edit_two`, and starts, resizes, finishes and cancels.
+These hold for any sizes and alignments. The ones about several calls are in proved.stet, and allow any other calls in between: allocations, marks, rewinds, resets, writes through `bytes` or `edit_two`, and starts, resizes, finishes and cancels.
 
 **Allocating**
 - Two live pieces, growing or not, never overlap. Each lies inside the block, has the size that was asked for, and is aligned as asked.
@@ -115,6 +139,12 @@ These hold for any sizes and alignments. The ones about several calls are in pro
 - None of those four calls changes the other end, a mark or whether an ordinary piece is live.
 - Once a growing piece is finished, cancelled or rewound, every use of it is refused as `:released`, for good and before any other reason.
 
+**Resetting**
+- A reset is never refused. It leaves the whole block available, with no mark open, neither end busy and all three peaks at 0.
+- After it, a race gets the same offsets, refusals, usage and peaks as it would in a new arena with the same capacity and `max_marks`.
+- Every piece from before it, growing or not, is released for good, and every mark from before it is stale for good.
+- Neither a reset nor any other call changes the capacity or the limit on marks.
+
 **Bytes,** for pieces of either kind
 - `bytes` lends exactly a live piece's own bytes, and refuses any other piece as `:released`.
 - `edit_two` lends exactly the two pieces' own bytes, in the order that they were named, and passes on the closure's result or failure. It refuses with `:released` exactly when one of them isn't live, and with `:lent_twice` exactly when both are and they overlap.
@@ -122,26 +152,26 @@ These hold for any sizes and alignments. The ones about several calls are in pro
 - A live piece keeps its bytes, whatever is done with the arena's other pieces, live or released, and with any mark.
 
 **Usage**
-- `peak()` and `peak_of(end)` are exactly the most that was ever in use, in all and at that end. The capacity never changes, and is what's available plus what the two ends use.
+- `peak()` and `peak_of(end)` are exactly the most that was in use since the arena was made or last reset, in all and at that end. The capacity is what's available plus what the two ends use.
 
 **Every call**
 - Every call returns or is refused. None panics or loops forever, in any run of up to 2^56 calls from `Arena.new`.
 - A refused call changes nothing. Only `resize` and your own writes ever change a byte of the block.
-- `allocate`, `mark`, `rewind`, `bytes`, `edit_two` and the calls for growing pieces never use the heap, unless your closure does.
-- No index or sum in the package goes out of range, apart from the counts of an end's marks and growing pieces, which would take 2^56 of them and are checked at run time.
+- `allocate`, `mark`, `rewind`, `reset`, `bytes`, `edit_two` and the calls for growing pieces never use the heap, unless your closure does.
+- No index or sum in the package goes out of range, apart from the counts of an end's marks, resets and growing pieces, which would take 2^56 of them and are checked at run time.
 
 ### Where the proofs stop
 - The proofs are about one arena. A piece from another, even a released one, may pass for a live one, and a write through it can then damage this arena's pieces. It still can't reach outside the block. A growing piece from another may pass for this one's open one, and resize, finish or cancel it. A mark from another, even a stale one, may pass for an open one, and a rewind to it then releases this arena's pieces.
 - `edit_two` is proved for a closure that reads both pieces, leaves any values in them, and then returns or fails. Your own closure isn't part of the proof.
-- A method that's added later has to keep the limits and the peaks, leave the block's bytes alone, and revive no piece, growing piece or mark. The other laws only cover it once it's added to proved.stet's `Step`.
+- A method that's added later has to keep the limits and the peaks, leave the block's bytes alone, and revive no piece, growing piece or mark. The other laws only cover it once it's added to proved.stet's `Step` and `Call`.
 - Nothing is proved about a call of `Arena.new` that can't get its memory.
 
 ## What's only tested
-- **Time.** `allocate`, `mark` and `rewind` have no loops. A test runs them on large pieces with 100,000 marks open, and test/deep_rewind.sh times one rewind past 2,000,000 marks. Two more scripts run the demo's and the benchmark's whole races. A test starts, resizes, finishes and cancels large growing pieces in the same way, and test/long_list.sh times the long list.
+- **Time.** `allocate`, `mark`, `rewind` and `reset` have no loops. A test runs the first three on large pieces with 100,000 marks open, another resets a large block 100,000 times, and test/deep_rewind.sh times one rewind and one reset past 2,000,000 marks. Two more scripts run the demo's and the benchmark's whole races. A test starts, resizes, finishes and cancels large growing pieces in the same way, and test/long_list.sh times the long list.
 - **This page's examples,** which test/readme.sh runs.
 - **Sizing a block by its peak,** as described above (tests/sizing.tests).
-- **What a game can't write.** It doesn't compile if it edits the fields of a piece, a growing piece or a mark, copies an arena, or keeps lent bytes past a rewind or a cancel (test/misuse.sh).
+- **What a game can't write.** It doesn't compile if it edits the fields of a piece, a growing piece or a mark, copies an arena, or keeps lent bytes past a rewind, a reset or a cancel (test/misuse.sh).
 - **The refusals' wording,** and the default of 64 for `max_marks`.
-- **That the tuning changed no answer,** and that growing pieces change none for a game that starts none. tests/same_answers.tests compares the calls with the arena as it was before both, and mixes in another arena's pieces and marks.
+- **That the tuning changed no answer,** and that growing pieces and resets change none for a game that uses neither. tests/same_answers.tests compares the calls with the arena as it was before all three, and mixes in another arena's pieces and marks.
 
 tests/model.tests also compares the calls with a plain model that shares no code with the arena. The figures for speed and memory were measured by hand, and nothing checks them.
