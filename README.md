@@ -128,15 +128,15 @@ These hold for any sizes and alignments. The ones about several calls are in pro
 - A refusal gives the first reason that applies, of `:negative_size`, `:alignment_below_one`, `:busy` and `:no_room`.
 
 **Marks**
-- A rewind leaves the other end, older pieces and older marks as they were. It gives back every byte and every mark taken at its end since the mark, and the pieces that it releases never become live again. Those include its end's open growing piece, and any that were finished since the mark.
-- A rewind to an open mark always works, and a mark that was used up is refused for good.
+- A rewind leaves the other end, older pieces and older marks as they were. It gives back every byte and every mark taken at its end since the mark, and releases for good every piece taken there since, growing or not.
+- A mark is open until a rewind or a reset uses it up. A rewind to an open mark always works, and a mark that was used up is refused for good.
 - A mark is refused as `:busy` exactly when its end has a growing piece open. Otherwise it's refused exactly when its end has as many open as the `max_marks` that the arena was made with, and the refusal names that number.
 
 **Growing pieces**
 - A start is placed or refused just as a request would be. So is a resize, as if the piece were being started at the new size. Shrinking always works.
 - A resize keeps the piece's first bytes, as many as the smaller of its two sizes, and writes nothing outside the piece's new place.
 - `finish` returns a live piece with the same offset, size and bytes. `cancel` leaves its end using what it did before the start. Both free the end for other requests.
-- None of those four calls changes the other end, a mark or whether an ordinary piece is live.
+- No start, resize, finish or cancel changes the other end, a mark or whether an ordinary piece is live.
 - Once a growing piece is finished, cancelled or rewound, every use of it is refused as `:released`, for good and before any other reason.
 
 **Resetting**
@@ -148,23 +148,23 @@ These hold for any sizes and alignments. The ones about several calls are in pro
 **Bytes,** for pieces of either kind
 - `bytes` lends exactly a live piece's own bytes, and refuses any other piece as `:released`.
 - `edit_two` lends exactly the two pieces' own bytes, in the order that they were named, and passes on the closure's result or failure. It refuses with `:released` exactly when one of them isn't live, and with `:lent_twice` exactly when both are and they overlap.
-- A write through either call changes nothing outside the pieces that were lent, and a refused call changes nothing at all.
+- A write through either call changes nothing outside the pieces that were lent.
 - A live piece keeps its bytes, whatever is done with the arena's other pieces, live or released, and with any mark.
 
 **Usage**
 - `peak()` and `peak_of(end)` are exactly the most that was in use since the arena was made or last reset, in all and at that end. The capacity is what's available plus what the two ends use.
 
 **Every call**
-- Every call returns or is refused. None panics or loops forever, in any run of up to 2^56 calls from `Arena.new`.
-- A refused call changes nothing. Only `resize` and your own writes ever change a byte of the block.
+- Once an arena is made, every call on it returns or is refused. None panics, overflows or loops forever in the arena's first 2^56 calls. After that, only its counts of marks, resets and growing pieces could overflow, and they're checked at run time.
+- A refused call changes nothing. But if your closure fails in `edit_two`, what it has written stays written.
+- Only `resize` and your own writes ever change a byte of the block.
 - `allocate`, `mark`, `rewind`, `reset`, `bytes`, `edit_two` and the calls for growing pieces never use the heap, unless your closure does.
-- No index or sum in the package goes out of range, apart from the counts of an end's marks, resets and growing pieces, which would take 2^56 of them and are checked at run time.
 
 ### Where the proofs stop
 - The proofs are about one arena. A piece from another, even a released one, may pass for a live one, and a write through it can then damage this arena's pieces. It still can't reach outside the block. A growing piece from another may pass for this one's open one, and resize, finish or cancel it. A mark from another, even a stale one, may pass for an open one, and a rewind to it then releases this arena's pieces.
-- `edit_two` is proved for a closure that reads both pieces, leaves any values in them, and then returns or fails. Your own closure isn't part of the proof.
-- A method that's added later has to keep the limits and the peaks, leave the block's bytes alone, and revive no piece, growing piece or mark. The other laws only cover it once it's added to proved.stet's `Step` and `Call`.
-- Nothing is proved about a call of `Arena.new` that can't get its memory.
+- `edit_two` is proved for a closure that reads both pieces, leaves any values in them, and then returns or fails. Your own code isn't part of the proof, and an index outside the bytes that it's lent still panics.
+- If you add a method to the package, the prover checks that it keeps the limits and the peaks, leaves the block's bytes alone, and brings back no released piece or stale mark. The other rules only cover it once it's added to proved.stet's `Step` and `Call`.
+- Nothing is proved about getting the memory. `Arena(…)` is never refused: it stops the program if the capacity is negative, or the system won't reserve that much. A large block's pages are only supplied as they're first written, so the system can still run out during a race.
 
 ## What's only tested
 - **Time.** `allocate`, `mark`, `rewind` and `reset` have no loops. A test runs the first three on large pieces with 100,000 marks open, another resets a large block 100,000 times, and test/deep_rewind.sh times one rewind and one reset past 2,000,000 marks. Two more scripts run the demo's and the benchmark's whole races. A test starts, resizes, finishes and cancels large growing pieces in the same way, and test/long_list.sh times the long list.
