@@ -191,21 +191,22 @@ pub unique type Arena { block: List<u8>, track: Stack, scratch: Stack, least_ava
       and piece.offset == @scratch.edge
   }
 
-  // An arena's limits stay as they were asked for.
-  claim every pub method except [bytes] {
+  // An arena's limits stay as they were asked for. A frame runs the game's own code, which may do
+  // anything, so this claim and the next three leave out `run_frame`.
+  claim every pub method except [bytes, run_frame] {
     @capacity() == (old self).capacity()
       and every end: End { @max_marks(end) == (old self).max_marks(end) }
   }
 
   // No call brings a released piece or a stale mark back, or leaves one that a later call could.
-  claim every pub method except [bytes] { only_released(old self, self) }
+  claim every pub method except [bytes, run_frame] { only_released(old self, self) }
 
   // Only the game writes to the block, through the bytes that it's lent, unless a resize moves
   // them.
-  claim every pub method except [bytes, edit_two, resize] { @block == old @block }
+  claim every pub method except [bytes, edit_two, resize, run_frame] { @block == old @block }
 
   // A peak rises to meet what's in use after each call, and only a reset moves it otherwise.
-  claim every pub method except [bytes, reset] {
+  claim every pub method except [bytes, reset, run_frame] {
     @peak() == max((old self).peak(), @used(:track) + @used(:scratch))
       and every end: End { @peak_of(end) == max((old self).peak_of(end), @used(end)) }
   }
@@ -411,6 +412,20 @@ pub inline fn Arena.rewind(edit self, mark: Mark) fails StaleMark {
   stack.edge = stack.scopes[mark.depth].edge_at_start
   stack.depth = mark.depth - 1
   stack.serial = stack.scopes[stack.depth].serial
+}
+
+// Runs one frame's work between a mark of scratch and a rewind to it.
+//
+// The work's type repeats this call's own failures. If they were left to E, a game couldn't catch
+// them by name.
+pub inline fn Arena.run_frame<R, E>(
+  edit self,
+  work: fn(edit Arena) -> R fails Refusal | TooManyMarks | StaleMark | E,
+) -> R fails Refusal | TooManyMarks | StaleMark | E {
+  mark = @mark(:scratch)
+  outcome = work(edit self)
+  @rewind(mark)
+  outcome
 }
 
 // Empties both ends for the next race, and starts the peaks again from 0. Every piece from before,

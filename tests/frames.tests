@@ -1,15 +1,8 @@
 // Examples of frames that work and frames that fail, as a game sees them.
-import racing_arena { Arena, PieceError, Refusal, TooManyMarks }
-
-// A frame as README.md's first example writes it.
-fn run_frame(edit arena: Arena, work: fn(edit Arena) fails Refusal | TooManyMarks | PieceError) {
-  mark = arena.mark(:scratch)
-  work(edit arena)
-  arena.rewind(mark)
-}
+import racing_arena { Arena }
 
 fn take_two(edit arena: Arena, second_size: Int) {
-  run_frame(edit arena, (edit frame) => {
+  arena.run_frame((edit frame) => {
     _ = frame.allocate(:scratch, 100)
     _ = frame.allocate(:scratch, second_size)
   })
@@ -34,7 +27,7 @@ test "frames still work after as many have failed as there are marks" {
 }
 
 fn leave_a_list_open(edit arena: Arena, size: Int) {
-  run_frame(edit arena, (edit frame) => {
+  arena.run_frame((edit frame) => {
     _ = frame.allocate(:scratch, 100)
     _ = frame.mark(:scratch)
     list = frame.start_growing(:scratch, 8)
