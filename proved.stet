@@ -15,6 +15,8 @@ pub type Held = ordinary(Piece) | growing(GrowingPiece)
 pub data Exchange { a: Held, b: Held, for_a: List<u8>, for_b: List<u8>, gives_up: Bool }
 pub data GaveUp {}
 
+// The Bool says whether a frame's work fails. That work makes no calls, and `frame` below is about
+// work that does.
 pub type Step =
   | allocate(Request)
   | mark(End)
@@ -26,6 +28,7 @@ pub type Step =
   | finish(GrowingPiece)
   | cancel(GrowingPiece)
   | reset
+  | empty_frame(Bool)
 
 fn allocate(edit arena: Arena, request: Request) -> Piece {
   arena.allocate(request.end, request.size, request.alignment)
@@ -33,6 +36,12 @@ fn allocate(edit arena: Arena, request: Request) -> Piece {
 
 fn start(edit arena: Arena, request: Request) -> GrowingPiece {
   arena.start_growing(request.end, request.size, request.alignment)
+}
+
+fn empty_frame(edit arena: Arena, gives_up: Bool) {
+  claim never allocates
+
+  arena.run_frame((edit _) => if gives_up { fail Refusal.no_room })
 }
 
 // Where a piece lies now, or none if it's released.
@@ -219,6 +228,7 @@ fn attempt(edit arena: Arena, step: Step) -> Held? {
     :finish(growing) => return :ordinary(arena.finish(growing) catch _ { return none })
     :cancel(growing) => arena.cancel(growing) catch _ { return none }
     :reset => arena.reset()
+    :empty_frame(gives_up) => empty_frame(edit arena, gives_up) catch _ { return none }
   }
 
   none
@@ -638,6 +648,7 @@ pub type Call =
   | cancel(Size)
   | locate(Size)
   | reset
+  | empty_frame(Bool)
 
 type Given { pieces: List<Held> = [], marks: List<Mark> = [] }
 
@@ -679,13 +690,20 @@ fn make(edit arena: Arena, edit given: Given, call: Call) -> Reply
       none => {}
     }
     :reset => arena.reset()
+    :empty_frame(gives_up) => empty_frame(edit arena, gives_up)
   }
 
   :done
 }
 
 fn reply_to(edit arena: Arena, edit given: Given, call: Call) -> Reply {
-  make(edit arena, edit given, call) catch refusal {
+  as_reply(() => make(edit arena, edit given, call))
+}
+
+inline fn as_reply(
+  f: fn() -> Reply fails Refusal | PieceError | TooManyMarks | StaleMark,
+) -> Reply {
+  f() catch refusal {
     match refusal {
       Refusal(reason) => :refused(reason)
       PieceError(reason) => :unusable(reason)
@@ -752,6 +770,77 @@ pub fn race_after_a_reset_goes_as_in_a_new_arena(
     and reused.used(end) == fresh.used(end)
     and reused.peak() == fresh.peak()
     and reused.peak_of(end) == fresh.peak_of(end)
+}
+
+// A frame whose work makes any calls, going on past those that are refused, and then returns or
+// fails as `ending` says.
+pub fn frame(edit arena: Arena, edit given: Given, calls: [Call], ending: Reply) -> Reply {
+  spec was_busy = (old arena).is_busy(:scratch)
+  spec starts = not was_busy and (old arena).open_marks(:scratch) < (old arena).max_marks(:scratch)
+  spec stays_inside = keeps_scratch_marks(old arena, old given, calls)
+  spec work_fails = ending is :refused(_) | :unusable(_) | :too_many(_) | :stale
+
+  claim if not starts { identical(arena, old arena) }
+  claim if was_busy { result == :refused(:busy) } else if not starts { result is :too_many(_) }
+
+  // The game learns why the work failed, even if the work closed the frame's mark.
+  claim if starts and (stays_inside or work_fails) { result == ending }
+
+  // However it ends, the next frame has all the room and all the marks that this one had.
+  claim if stays_inside {
+    arena.used(:scratch) == (old arena).used(:scratch)
+      and arena.open_marks(:scratch) == (old arena).open_marks(:scratch)
+      and arena.is_busy(:scratch) == was_busy
+      and has_scratch_marks_of(old arena, arena)
+  }
+
+  claim only_released(old arena, arena) and has_same_limits(old arena, arena)
+
+  as_reply(() => arena.run_frame((edit inside) => {
+    work(edit inside, edit given, calls)
+    end_with(ending)
+  }))
+}
+
+// Whether these calls have no way to close a mark that's open at scratch now.
+spec fn keeps_scratch_marks(arena: Arena, given: Given, calls: [Call]) -> Bool {
+  (every call in calls { call is not :reset }) and every mark in given.marks {
+    arena.has_made(mark) and (mark.end is :track or not arena.is_open(mark))
+  }
+}
+
+spec fn has_scratch_marks_of(before: Arena, after: Arena) -> Bool {
+  every mark: Mark {
+    if mark.end is :scratch and before.is_open(mark) { after.is_open(mark) }
+  }
+}
+
+fn work(edit arena: Arena, edit given: Given, calls: [Call]) {
+  spec stays_inside = keeps_scratch_marks(old arena, old given, calls)
+
+  claim if stays_inside { has_scratch_marks_of(old arena, arena) }
+  claim only_released(old arena, arena) and has_same_limits(old arena, arena)
+
+  for call in calls {
+    invariant only_released(old arena, arena)
+    invariant if stays_inside { has_scratch_marks_of(old arena, arena) }
+    invariant if stays_inside {
+      every mark in given.marks { mark.end is :track or not (old arena).is_open(mark) }
+    }
+
+    _ = reply_to(edit arena, edit given, call)
+  }
+}
+
+// `run_frame` doesn't name PieceError, so that stands for a failure of the game's own too.
+fn end_with(ending: Reply) -> Reply fails Refusal | PieceError | TooManyMarks | StaleMark {
+  match ending {
+    :refused(reason) => fail reason
+    :unusable(reason) => fail reason
+    :too_many(limit) => fail limit
+    :stale => fail StaleMark {}
+    :done | :placed(_, _) => ending
+  }
 }
 
 // The other claims are about calls that return, so a call that stopped the game would meet them
