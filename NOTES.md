@@ -16,8 +16,12 @@
 10. Finishing a growing piece gives an ordinary one with the same offset, size and bytes. Cancelling it gives back all its room, with its padding.
 11. A reset is never refused, even while a growing piece is open. It empties both ends, with their marks and growing pieces, and clears no byte. After it, a race gets the same offsets, refusals and peaks as it would in a new arena.
 12. No call, not even a reset, changes the capacity or the limit on marks.
+13. A frame that's run by `run_frame` leaves scratch with the usage and the open marks that it had before, whether its work succeeds or fails, and whatever marks or growing piece the work left open there. I still learn why the work failed. Rules 3 and 11 come first, so a frame never undoes its work's reset, or its rewind to an older mark.
 
 ## Other rules
+- A frame takes one of scratch's marks while it runs, so it's refused as a mark would be, and then its work isn't run.
+- A frame doesn't undo its work's writes, or anything that it did at the track.
+- If a frame's work resets the arena or rewinds past the frame's start, scratch stays as the work left it. The frame then fails with the work's failure, or with `StaleMark` if there was none.
 - An empty piece is granted like any other, so it's aligned, and its padding has to fit.
 - An empty piece has no bytes to lend twice, so `edit_two` accepts it as both of its pieces. That goes for a growing piece whose size is 0 too.
 - What `edit_two`'s closure has written stays written if the closure then fails.

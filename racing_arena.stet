@@ -414,7 +414,9 @@ pub inline fn Arena.rewind(edit self, mark: Mark) fails StaleMark {
   stack.serial = stack.scopes[stack.depth].serial
 }
 
-// Runs one frame's work between a mark of scratch and a rewind to it.
+// Marks scratch, lends the arena to one frame's work, and rewinds whether that returns or fails. It
+// passes on the work's result or failure. If the work closes the frame's mark, by a reset or a
+// rewind past it, nothing more is released, and `StaleMark` takes the place of a result.
 //
 // The work's type repeats this call's own failures. If they were left to E, a game couldn't catch
 // them by name.
@@ -423,7 +425,12 @@ pub inline fn Arena.run_frame<R, E>(
   work: fn(edit Arena) -> R fails Refusal | TooManyMarks | StaleMark | E,
 ) -> R fails Refusal | TooManyMarks | StaleMark | E {
   mark = @mark(:scratch)
-  outcome = work(edit self)
+  outcome = work(edit self) catch failure {
+    // A stale mark mustn't hide why the work failed.
+    @rewind(mark) catch StaleMark(_) {}
+    fail failure
+  }
+
   @rewind(mark)
   outcome
 }

@@ -1,5 +1,7 @@
 // Examples of frames that work and frames that fail, as a game sees them.
-import racing_arena { Arena }
+import racing_arena { Arena, StaleMark, TooManyMarks }
+
+data Crash { car: Int }
 
 fn take_two(edit arena: Arena, second_size: Int) {
   arena.run_frame((edit frame) => {
@@ -44,4 +46,66 @@ test "a frame gives back the mark and the growing piece that its work left open"
 
   leave_a_list_open(edit arena, 156)
   expect arena.used(:scratch) == 0 and arena.peak() == 256
+}
+
+test "a frame passes on its work's result, or a failure of the game's own" {
+  var arena = Arena(64)
+  released = arena.run_frame((edit frame) => frame.allocate(:scratch, 8))
+  expect released.offset == 56 and not arena.is_live(released)
+  expect arena.run_frame((edit _) => fail Crash { car: 3 }) fails Crash { car: 3 }
+}
+
+test "a frame can skip a refused piece or a failed inner frame, and go on" {
+  var arena = Arena(256)
+  arena.run_frame((edit frame) => {
+    kept = frame.allocate(:scratch, 8)
+    expect frame.allocate(:scratch, 249) fails :no_room
+    expect take_two(edit frame, 149) fails :no_room
+    expect frame.is_live(kept) and frame.allocate(:scratch, 248).offset == 0
+  })
+
+  expect arena.available() == 256
+}
+
+test "what a failed frame did at the track stays done" {
+  var arena = Arena(64)
+  expect arena.run_frame((edit frame) => {
+    _ = frame.allocate(:track, 4)
+    _ = frame.start_growing(:track, 8)
+    _ = frame.allocate(:scratch, 53)
+  }) fails :no_room
+
+  expect arena.used(:track) == 12
+  expect arena.allocate(:track, 1) fails :busy
+}
+
+test "a frame is refused as a mark would be, before its work runs" {
+  var arena = Arena(64, max_marks: 0)
+  expect arena.run_frame((edit _) => panic("it ran")) fails TooManyMarks { max_marks: 0 }
+  list = arena.start_growing(:scratch, 8)
+  expect arena.run_frame((edit _) => panic("it ran")) fails :busy
+  expect arena.size_of(list) == 8
+}
+
+test "work that closes its frame's mark is told so, unless it has a failure of its own" {
+  var arena = Arena(64)
+  older = arena.mark(:scratch)
+  _ = arena.allocate(:scratch, 20)
+
+  crashes = each(false, true)
+  reason = arena.run_frame((edit frame) => {
+    if each(false, true) { frame.reset() } else { frame.rewind(older) }
+    _ = frame.allocate(:scratch, 8)
+    if crashes { fail Crash { car: 3 } }
+    "none"
+  }) catch failure {
+    match failure {
+      Crash(_) => "crash"
+      StaleMark(_) => "stale"
+      else => "other"
+    }
+  }
+
+  expect reason == if crashes { "crash" } else { "stale" }
+  expect arena.used(:scratch) == 8
 }
