@@ -11,17 +11,26 @@ fn main() {
   corner = arena.allocate(:track, 4, alignment: 4)
   arena.bytes(corner).store_le32(0, 180)
 
-  for _ in 0..3 {
-    frame = arena.mark(:scratch)
-    sparks = arena.allocate(:scratch, 100, alignment: 16)
-    arena.bytes(sparks).fill(0xff)
-    arena.rewind(frame)
+  var drawn = List<Int>()
+  for number, size in [100, 5000, 100] {
+    arena.run_frame((edit frame) => {
+      _ = frame.allocate(:scratch, 16)
+      sparks = frame.allocate(:scratch, size, alignment: 16)
+      frame.bytes(sparks).fill(0xff)
+      drawn.push(number)
+    }) catch failure {
+      // This prints "dropped frame 1: the piece doesn't fit between the arena's two ends".
+      Console.print("dropped frame {number}: {failure}")
+    }
   }
 
-  // This prints "limit 180, peak 116".
-  Console.print("limit {arena.bytes(corner).load_le32(0)}, peak {arena.peak()}")
+  // This prints "drew [0, 2], limit 180, scratch 0, peak 132".
+  limit = arena.bytes(corner).load_le32(0)
+  Console.print("drew {drawn}, limit {limit}, scratch {arena.used(:scratch)}, peak {arena.peak()}")
 }
 ```
+
+**Run each frame with `run_frame`,** which lends the arena to your closure, here as `frame`. It gives back the frame's scratch and its mark whether the work succeeds or fails. If you call `mark` and `rewind` yourself, a failure between them skips the rewind, and once enough frames have failed, there are no marks left.
 
 | Call | What it does |
 |-|-|
@@ -29,8 +38,9 @@ fn main() {
 | `allocate(end, size, alignment = 1)` | Returns a Piece from `:track` or `:scratch`, with its `offset` and `size`. The alignment is any number from 1 up, counted from the block's start. It fails with `:negative_size`, `:alignment_below_one`, `:busy` or `:no_room`. The bytes aren't cleared. |
 | `bytes(piece)` | Lends the piece's bytes to read or edit in place. It fails with `:released` if a rewind or a reset has released the piece. |
 | `edit_two(a, b, f)` | Lends two pieces to a closure at once. Use it to fill one piece from another, since two calls of `bytes` would need a copy. It fails with `:released` or `:lent_twice`. |
+| `run_frame(work)` | Marks scratch, runs the closure, and rewinds however it ends, which also closes any mark or growing piece that it left open at scratch. It passes on the closure's result or failure. If scratch can't be marked, it fails as `mark` does, without running the closure. |
 | `mark(end)` | Returns a Mark. It fails with `:busy` if that end has a growing piece open, or else with `TooManyMarks` if it has `max_marks` open already. |
-| `rewind(mark)` | Releases what the mark's end has handed out since the mark. That uses up the mark and any later ones at its end, so take a new mark in each frame. It fails with `StaleMark` for one that's used up. |
+| `rewind(mark)` | Releases what the mark's end has handed out since the mark. That uses up the mark and any later ones at its end. It fails with `StaleMark` for one that's used up. |
 | `reset()` | Empties both ends for the next race, with their marks and growing pieces, and starts the peaks again from 0. It's never refused. The bytes aren't cleared. |
 | `is_live(piece)` | Says whether the piece is still allocated, even if its bytes have been handed out again. |
 | `capacity()`, `available()`, `used(end)` | Count bytes. Padding counts as used. |
@@ -40,8 +50,15 @@ Use a piece, a growing piece or a mark only with the arena that it came from. An
 
 To size a block, run the race in a roomy one whose size is a multiple of all your alignments, and round `peak()` up to such a multiple too. The same race fits in that. For several races, take the largest of their peaks.
 
+## When a frame fails
+A refusal changes nothing, so you can catch one inside the closure, skip that piece and go on with the frame, as the demo does with its sparks. Frames can nest, so you can drop part of one too. Each takes one of scratch's marks while it runs.
+
+Only scratch is given back. The work's writes stay written, and all that it did at the track stays done, even a mark or a growing piece that it left open there.
+
+Don't reset the arena inside a frame, or rewind scratch past the frame's start. Either works, but closes the frame's own mark, so scratch stays as the work left it. `run_frame` then fails with the work's failure, or with `StaleMark` if there was none.
+
 ## Starting the next race
-When a race is over, read its peaks if you want them, and then call `reset`. It needs no mark, and works even while a growing piece is open.
+When a race's last frame has ended, read its peaks if you want them, and then call `reset`. It needs no mark, and works even while a growing piece is open.
 
 ```stet
 import games/racing_arena { Arena }
@@ -73,22 +90,21 @@ const contact_size = 16
 
 fn main() {
   var arena = Arena(1 << 20)
-  frame = arena.mark(:scratch)
+  arena.run_frame((edit frame) => {
+    list = frame.start_growing(:scratch, 16 * contact_size, alignment: 16)
+    var filled = 0
+    for contact in 0..5000 {
+      if filled == frame.size_of(list) { frame.resize(list, 2 * filled) }
+      frame.bytes(list).store_le32(filled, u32(contact))
+      filled += contact_size
+    }
 
-  list = arena.start_growing(:scratch, 16 * contact_size, alignment: 16)
-  var filled = 0
-  for contact in 0..5000 {
-    if filled == arena.size_of(list) { arena.resize(list, 2 * filled) }
-    arena.bytes(list).store_le32(filled, u32(contact))
-    filled += contact_size
-  }
+    frame.resize(list, filled)
+    contacts = frame.finish(list)
 
-  arena.resize(list, filled)
-  contacts = arena.finish(list)
-
-  // This prints "kept 80000, used 80000, peak 131072".
-  Console.print("kept {contacts.size}, used {arena.used(:scratch)}, peak {arena.peak()}")
-  arena.rewind(frame)
+    // This prints "kept 80000, used 80000, peak 131072".
+    Console.print("kept {contacts.size}, used {frame.used(:scratch)}, peak {frame.peak()}")
+  })
 }
 ```
 
@@ -132,6 +148,12 @@ These hold for any sizes and alignments. The ones about several calls are in pro
 - A mark is open until a rewind or a reset uses it up. A rewind to an open mark always works, and a mark that was used up is refused for good.
 - A mark is refused as `:busy` exactly when its end has a growing piece open. Otherwise it's refused exactly when its end has as many open as the `max_marks` that the arena was made with, and the refusal names that number.
 
+**Frames**
+- `run_frame` leaves scratch with the usage and the open marks that it had before, and with no new growing piece open, whether the work returns or fails. That's for work that doesn't reset the arena, and has no mark that was open at scratch before the frame.
+- It passes on such work's result, and any work's failure.
+- It's refused, and changes nothing, when scratch is busy or has no mark to spare.
+- No frame changes the capacity or the limit on marks, or brings back a released piece or a stale mark.
+
 **Growing pieces**
 - A start is placed or refused just as a request would be. So is a resize, as if the piece were being started at the new size. Shrinking always works.
 - A resize keeps the piece's first bytes, as many as the smaller of its two sizes, and writes nothing outside the piece's new place.
@@ -156,19 +178,20 @@ These hold for any sizes and alignments. The ones about several calls are in pro
 
 **Every call**
 - Once an arena is made, every call on it returns or is refused. None panics, overflows or loops forever in the arena's first 2^56 calls. After that, only its counts of marks, resets and growing pieces could overflow, and they're checked at run time.
-- A refused call changes nothing. But if your closure fails in `edit_two`, what it has written stays written.
+- A refused call changes nothing. But if your closure fails in `edit_two` or `run_frame`, what it has done stays done, apart from the frame's rewind.
 - Only `resize` and your own writes ever change a byte of the block.
-- `allocate`, `mark`, `rewind`, `reset`, `bytes`, `edit_two` and the calls for growing pieces never use the heap, unless your closure does.
+- `allocate`, `mark`, `rewind`, `reset`, `run_frame`, `bytes`, `edit_two` and the calls for growing pieces never use the heap, unless your closure does.
 
 ### Where the proofs stop
 - The proofs are about one arena. A piece from another, even a released one, may pass for a live one, and a write through it can then damage this arena's pieces. It still can't reach outside the block. A growing piece from another may pass for this one's open one, and resize, finish or cancel it. A mark from another, even a stale one, may pass for an open one, and a rewind to it then releases this arena's pieces.
 - `edit_two` is proved for a closure that reads both pieces, leaves any values in them, and then returns or fails. Your own code isn't part of the proof, and an index outside the bytes that it's lent still panics.
+- The rules under "Frames" are proved for work that makes any of the arena's calls, and then returns or fails. A frame inside that work, or among the calls in any other rule, is one whose own work makes no calls. Deeper nesting is only tested. Work that replaces the arena that it's lent isn't covered, and the frame's mark is then another arena's.
 - If you add a method to the package, the prover checks that it keeps the limits and the peaks, leaves the block's bytes alone, and brings back no released piece or stale mark. The other rules only cover it once it's added to proved.stet's `Step` and `Call`.
 - Nothing is proved about getting the memory. `Arena(…)` is never refused: it stops the program if the capacity is negative, or the system won't reserve that much. A large block's pages are only supplied as they're first written, so the system can still run out during a race.
 
 ## What's only tested
 - **Time.** `allocate`, `mark`, `rewind` and `reset` have no loops. A test runs the first three on large pieces with 100,000 marks open, another resets a large block 100,000 times, and test/deep_rewind.sh times one rewind and one reset past 2,000,000 marks. Two more scripts run the demo's and the benchmark's whole races. A test starts, resizes, finishes and cancels large growing pieces in the same way, and test/long_list.sh times the long list.
-- **This page's examples,** which test/readme.sh runs.
+- **This page's examples,** which test/readme.sh runs. test/no_bare_marks.sh checks that they, the demo and the benchmark's race leave their marks to `run_frame`.
 - **Sizing a block by its peak,** as described above (tests/sizing.tests).
 - **What a game can't write.** It doesn't compile if it edits the fields of a piece, a growing piece or a mark, copies an arena, or keeps lent bytes past a rewind, a reset or a cancel (test/misuse.sh).
 - **The refusals' wording,** and the default of 64 for `max_marks`.

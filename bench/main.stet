@@ -17,7 +17,6 @@ type Request { size: Int, alignment: Int }
 type Car { segment: Int, next_request: Int }
 
 type Race {
-  arena: Arena,
   segments: List<Piece>,
   requests: List<Request>,
   cars: List<Car>,
@@ -25,8 +24,8 @@ type Race {
   checksum: u64 = 0,
 }
 
-fn Race.new() -> Race {
-  var rng = random.new(7), arena = Arena(block_size), segments = List<Piece>()
+fn Race.new(edit arena: Arena) -> Race {
+  var rng = random.new(7), segments = List<Piece>()
   for _ in 0..segment_count {
     segment = arena.allocate(:track, 64 + rng.below(3937), alignment: 16)
     arena.bytes(segment).fill(u8(rng.below(256)))
@@ -41,54 +40,55 @@ fn Race.new() -> Race {
     Car { segment: rng.below(segment_count), next_request: rng.below(request_count) }
   })
 
-  Race { arena, segments, requests, cars }
+  Race { segments, requests, cars }
 }
 
 // Reads a copy of the start of a segment, which is released before this returns.
-fn Race.plan(edit self, segment: Piece) {
-  planning = @arena.mark(:scratch)
-  plan = @arena.allocate(:scratch, plan_size, alignment: 64)
-  @arena.edit_two(segment, plan, (edit source, edit target) => {
-    target.copy_from(source[..plan_size])
-  })
+fn Race.plan(edit self, edit arena: Arena, segment: Piece) {
+  arena.run_frame((edit planning) => {
+    plan = planning.allocate(:scratch, plan_size, alignment: 64)
+    planning.edit_two(segment, plan, (edit source, edit target) => {
+      target.copy_from(source[..plan_size])
+    })
 
-  bytes = @arena.bytes(plan)
-  for at in 0..plan_size by 8 { @checksum +%= bytes.load_le64(at) }
-  @arena.rewind(planning)
+    bytes = planning.bytes(plan)
+    for at in 0..plan_size by 8 { @checksum +%= bytes.load_le64(at) }
+  })
 }
 
-fn Race.take_pieces(edit self, first_request: Int, word: u64) {
+fn Race.take_pieces(edit self, edit arena: Arena, first_request: Int, word: u64) {
   for request in @requests[first_request..first_request + pieces_per_car] {
-    piece = @arena.allocate(:scratch, request.size, request.alignment)
-    @arena.bytes(piece).store_le64(0, word +% u64(piece.offset))
+    piece = arena.allocate(:scratch, request.size, request.alignment)
+    arena.bytes(piece).store_le64(0, word +% u64(piece.offset))
     @kept.push(piece)
   }
 }
 
-fn Race.run_frame(edit self, number: u64) {
-  frame = @arena.mark(:scratch)
+fn Race.advance(edit self, edit arena: Arena, number: u64) {
   for index in 0..@cars.size {
     car = @cars[index]
-    @plan(@segments[car.segment])
-    @take_pieces(car.next_request, number)
+    @plan(edit arena, @segments[car.segment])
+    @take_pieces(edit arena, car.next_request, number)
     @cars[index] = Car {
       segment: (car.segment + 1) % segment_count,
       next_request: (car.next_request + pieces_per_car) % request_count,
     }
   }
 
-  for piece in @kept { @checksum +%= @arena.bytes(piece).load_le64(0) }
+  for piece in @kept { @checksum +%= arena.bytes(piece).load_le64(0) }
   @kept.clear()
-  @arena.rewind(frame)
 }
 
 fn main() {
   frames = (Env.args().first() else "1000000").to_u64() else panic("give a number of frames")
-  var race = Race()
-  for number in 0..frames { race.run_frame(number) }
+  var arena = Arena(block_size)
+  var race = Race(edit arena)
+  for number in 0..frames {
+    arena.run_frame((edit frame) => race.advance(edit frame, number))
+  }
 
   Console.print("Checksum: {race.checksum} after {frames} frames")
-  Console.print("Peak: {race.arena.peak()} of {race.arena.capacity()} bytes")
-  Console.print("Track: {race.arena.used(:track)} bytes")
-  Console.print("Scratch: {race.arena.peak_of(:scratch)} bytes at most")
+  Console.print("Peak: {arena.peak()} of {arena.capacity()} bytes")
+  Console.print("Track: {arena.used(:track)} bytes")
+  Console.print("Scratch: {arena.peak_of(:scratch)} bytes at most")
 }
