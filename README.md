@@ -57,6 +57,37 @@ Only scratch is given back. The work's writes stay written, and all that it did 
 
 Don't reset the arena inside a frame, or rewind scratch past the frame's start. Either works, but closes the frame's own mark, so scratch stays as the work left it. `run_frame` then fails with the work's failure, or with `StaleMark` if there was none.
 
+## Getting the memory while loading
+Making an arena only reserves its block, and the system may grant more than it has. To meet a shortage while loading, take the whole block as one piece, write to all of it, and reset. Do that before you load the track, since the reset releases everything. It also clears the peaks, which a rewind wouldn't.
+
+```stet
+import games/racing_arena { Arena }
+
+fn main() {
+  var arena = Arena(256 << 20)
+  whole = arena.allocate(:track, arena.capacity())
+  arena.bytes(whole).fill(0xff)
+  arena.reset()
+
+  // This prints "available 268435456, peaks [0, 0, 0]".
+  peaks = [arena.peak(), arena.peak_of(:track), arena.peak_of(:scratch)]
+  Console.print("available {arena.available()}, peaks {peaks}")
+
+  corner = arena.allocate(:track, 4)
+  arena.run_frame((edit frame) => {
+    sparks = frame.allocate(:scratch, 100, alignment: 16)
+
+    // This prints "corner at 0, sparks at 268435344, peak 116".
+    Console.print("corner at {corner.offset}, sparks at {sparks.offset}, peak {frame.peak()}")
+  })
+}
+```
+
+Fill it with something other than 0, since a new block already holds zeros, and a compiler is free to skip writing them again. This can't promise:
+- **A failure that you can catch.** If the memory isn't there, the system may stop the game during the fill, stop another program, or swap.
+- **That the pages stay in memory.** The system may later swap them out, compress them or merge identical ones, and it then needs memory to bring them back.
+- **Any memory but the block.** The room for marks is still supplied as it's used, and the rest of the game or another program can still run the system out during a race.
+
 ## Starting the next race
 When a race's last frame has ended, read its peaks if you want them, and then call `reset`. It needs no mark, and works even while a growing piece is open.
 
@@ -187,11 +218,12 @@ These hold for any sizes and alignments. The ones about several calls are in pro
 - `edit_two` is proved for a closure that reads both pieces, leaves any values in them, and then returns or fails. Your own code isn't part of the proof, and an index outside the bytes that it's lent still panics.
 - The rules under "Frames" are proved for work that makes any of the arena's calls, and then returns or fails. A frame inside that work, or among the calls in any other rule, is one whose own work makes no calls. Deeper nesting is only tested. Work that replaces the arena that it's lent isn't covered, and the frame's mark is then another arena's.
 - If you add a method to the package, the prover checks that it keeps the limits and the peaks, leaves the block's bytes alone, and brings back no released piece or stale mark. The other rules only cover it once it's added to proved.stet's `Step` and `Call`.
-- Nothing is proved about getting the memory. `Arena(…)` is never refused: it stops the program if the capacity is negative, or the system won't reserve that much. A large block's pages are only supplied as they're first written, so the system can still run out during a race.
+- Nothing is proved about getting the memory. `Arena(…)` is never refused: it stops the program if the capacity is negative, or the system won't reserve that much. A large block's pages are only supplied as they're first written, so the system can still run out during a race. See [Getting the memory while loading](#getting-the-memory-while-loading).
 
 ## What's only tested
 - **Time.** `allocate`, `mark`, `rewind` and `reset` have no loops. A test runs the first three on large pieces with 100,000 marks open, another resets a large block 100,000 times, and test/deep_rewind.sh times one rewind and one reset past 2,000,000 marks. Two more scripts run the demo's and the benchmark's whole races. A test starts, resizes, finishes and cancels large growing pieces in the same way, and test/long_list.sh times the long list.
 - **This page's examples,** which test/readme.sh runs. test/no_bare_marks.sh checks that they, the demo and the benchmark's race leave their marks to `run_frame`.
+- **That filling the block has the system supply it,** which test/supplied.sh measures in an optimized build.
 - **Sizing a block by its peak,** as described above (tests/sizing.tests).
 - **What a game can't write.** It doesn't compile if it edits the fields of a piece, a growing piece or a mark, copies an arena, or keeps lent bytes past a rewind, a reset or a cancel (test/misuse.sh).
 - **The refusals' wording,** and the default of 64 for `max_marks`.
