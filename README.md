@@ -152,6 +152,19 @@ Each end has at most one open. While it does, `allocate`, `mark` and `start_grow
 
 **To grow a long list cheaply at the scratch end,** double its size whenever it's full, and resize it to what you filled before you finish it, as above. A resize there may move all the bytes that it keeps, so adding one entry at a time takes time in proportion to the square of the list's length. Doubling moves less than three times the list's bytes in all, but the peak may then count up to twice its size. If that's too much, or a doubling is refused, grow by a smaller share, such as an eighth. At the track end nothing moves, so grow by just what you need.
 
+## If your game forbids panics
+A game that says `must not panic` can't be released if it makes any of these calls, even once on a new arena:
+- `mark`
+- `start_growing`
+- `reset`
+- `run_frame`, since it calls `mark`
+
+Each adds to a count that keeps old pieces and marks refused for good. A count could overflow after 2^56 calls, so it's checked at run time, and `stet release` rejects that check. Write this weaker declaration instead:
+
+    must only panic explicitly
+
+A release then proves that your own code only panics on purpose, and leaves the arena's checks in place.
+
 ## The demo
 demo/main.stet runs a race of 100,000 frames, with 360 requests in each, in a block of 128 KiB. It takes about a quarter of a second.
 
@@ -208,7 +221,7 @@ These hold for any sizes and alignments. The ones about several calls are in pro
 - `peak()` and `peak_of(end)` are exactly the most that was in use since the arena was made or last reset, in all and at that end. The capacity is what's available plus what the two ends use.
 
 **Every call**
-- Once an arena is made, every call on it returns or is refused. None panics, overflows or loops forever in the arena's first 2^56 calls. After that, only its counts of marks, resets and growing pieces could overflow, and they're checked at run time.
+- Each of an arena's first 2^56 calls returns or is refused, with no panic, overflow or endless loop. After that, only its counts of marks, resets and growing pieces could overflow. They're checked at run time, which [blocks a release that forbids all panics](#if-your-game-forbids-panics).
 - A refused call changes nothing. But if your closure fails in `edit_two` or `run_frame`, what it has done stays done, apart from the frame's rewind.
 - Only `resize` and your own writes ever change a byte of the block.
 - `allocate`, `mark`, `rewind`, `reset`, `run_frame`, `bytes`, `edit_two` and the calls for growing pieces never use the heap, unless your closure does.
@@ -226,6 +239,7 @@ These hold for any sizes and alignments. The ones about several calls are in pro
 - **That filling the block has the system supply it,** which test/supplied.sh measures in an optimized build.
 - **Sizing a block by its peak,** as described above (tests/sizing.tests).
 - **What a game can't write.** It doesn't compile if it edits the fields of a piece, a growing piece or a mark, copies an arena, or keeps lent bytes past a rewind, a reset or a cancel (test/misuse.sh).
+- **Which calls block a release that forbids panics,** and that the weaker declaration works (test/no_panics.sh).
 - **The refusals' wording,** and the default of 64 for `max_marks`.
 - **That the tuning changed no answer,** and that growing pieces and resets change none for a game that uses neither. tests/same_answers.tests compares the calls with the arena as it was before all three, and mixes in another arena's pieces and marks.
 
