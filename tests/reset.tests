@@ -1,5 +1,5 @@
 // Examples of resetting the arena between races, as a game sees them.
-import racing_arena { Arena, End, StaleMark, TooManyMarks }
+import racing_arena { Arena, End, Mark, StaleMark, TooManyMarks }
 
 test "a reset gives back the whole block, and needs no mark" {
   var arena = Arena(64, max_marks: 0)
@@ -124,6 +124,27 @@ test "the last race's growing piece can't touch the one that took its place" {
   expect arena.finish(released) fails :released
   expect arena.cancel(released) fails :released
   expect arena.size_of(successor) == 4
+}
+
+fn answer_to_rewind(edit arena: Arena, mark: Mark) -> Text {
+  arena.rewind(mark) catch refusal { return "{refusal}" }
+  "rewound"
+}
+
+test "a stale mark is refused in the same words after a rewind as after a reset" {
+  var arena = Arena(64)
+  first = arena.mark(:scratch)
+  piece = arena.allocate(:scratch, 8)
+  expect piece.offset == 56
+  expect arena.allocate(:scratch, 57) fails :no_room
+  expect arena.is_live(piece) and arena.used(:scratch) == 8
+
+  expect answer_to_rewind(edit arena, first) == "rewound"
+  expect answer_to_rewind(edit arena, first) == "the mark is no longer open"
+
+  second = arena.mark(:scratch)
+  arena.reset()
+  expect answer_to_rewind(edit arena, second) == "the mark is no longer open"
 }
 
 // If a reset visited each byte, or the room for each mark, this would run far past its time limit.
