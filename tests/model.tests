@@ -313,7 +313,12 @@ fn Trial.rewind(edit self, edit arena: Arena, back: u8) {
     arena.rewind(mark)
     @model.rewind(mark.end, marked_at)
   } else {
-    expect arena.rewind(mark) fails StaleMark {}
+    arena.rewind(mark) catch StaleMark(refusal) {
+      expect "{refusal}" == "the mark is no longer open"
+      return
+    }
+
+    panic("the arena made a rewind that the model refused")
   }
 }
 
