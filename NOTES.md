@@ -1,7 +1,7 @@
 # Notes
 
 ## Open questions
-- **May the wording of `StaleMark` change?** It prints as "the arena was already rewound to this mark or past it", even for a mark that a reset closed. It's left that way because a game that never resets has to get the same answers as before. "The mark is no longer open" would be true of both.
+- **Should a frame that resets the arena count as a success?** Its scratch can't be put back as it was (rule 13), so today the reset works and `run_frame` then fails with `StaleMark`, as the rewind in a frame written by hand does. The same goes for a frame that rewinds past its own start.
 
 ## Rules that must always hold
 1. No two live pieces, growing or not, share a byte, and every piece lies inside the block.
@@ -29,6 +29,7 @@
 - A mark takes none of the block. One that's never rewound counts toward `max_marks` until its end is rewound to an older mark, or the arena is reset.
 - A piece that's allocated or finished while its end has no open mark lasts until the arena is reset.
 - A released piece's refusal reads "the piece was already released", whatever released it.
+- A stale mark's refusal reads "the mark is no longer open", whatever closed it.
 - A growing piece whose size is 0 is still open. It keeps its padding, and its end stays busy.
 - The scratch end's padding depends on the block's size, so a block of exactly `peak()` bytes may be too small for the same race.
 - A block or a `max_marks` that the system refuses to reserve stops the program in `Arena.new`, as any failed allocation does.

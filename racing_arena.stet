@@ -62,7 +62,7 @@ TooManyMarks is Shown {
 pub data StaleMark {}
 
 StaleMark is Shown {
-  fn text(self) -> Text { "the arena was already rewound to this mark or past it" }
+  fn text(self) -> Text { "the mark is no longer open" }
 }
 
 // Why a piece couldn't be used.

@@ -69,7 +69,7 @@ test "each refusal says why" {
   expect "{Refusal.busy}" == "this end has a growing piece that isn't finished or cancelled yet"
   expect "{PieceError.released}" == "the piece was already released"
   expect "{PieceError.lent_twice}" == "the same bytes can't be lent twice at once"
-  expect "{StaleMark {}}" == "the arena was already rewound to this mark or past it"
+  expect "{StaleMark {}}" == "the mark is no longer open"
   expect "{TooManyMarks { max_marks: 3 }}"
     == "this end already has 3 open marks, which is its max_marks"
 }
