@@ -238,7 +238,7 @@ These hold for any sizes and alignments. The ones about several calls are in pro
 - **This page's examples,** which test/readme.sh runs. test/no_bare_marks.sh checks that they, the demo and the benchmark's race leave their marks to `run_frame`.
 - **That filling the block has the system supply it,** which test/supplied.sh measures in an optimized build.
 - **Sizing a block by its peak,** as described above (tests/sizing.tests).
-- **What a game can't write.** It doesn't compile if it edits the fields of a piece, a growing piece or a mark, copies an arena, or keeps lent bytes past a rewind, a reset or a cancel (test/misuse.sh).
+- **What a game can't write.** It doesn't compile if it edits the fields of a piece, a growing piece or a mark, copies an arena, or keeps lent bytes past a rewind, a reset, a cancel or a frame's end (test/misuse.sh).
 - **Which calls block a release that forbids panics,** and that the weaker declaration works (test/no_panics.sh).
 - **The refusals' wording,** and the default of 64 for `max_marks`.
 - **That the tuning changed no answer,** and that growing pieces and resets change none for a game that uses neither. tests/same_answers.tests compares the calls with the arena as it was before all three, and mixes in another arena's pieces and marks.

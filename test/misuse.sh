@@ -42,6 +42,7 @@ check 'edit bytes = arena.bytes(piece)' 'bytes.fill(1)' 'arena.rewind(frame)' ||
 refused borrow-conflict 'edit bytes = arena.bytes(piece)' 'arena.rewind(frame)' 'bytes.fill(1)'
 refused borrow-conflict 'edit bytes = arena.bytes(growing)' 'arena.cancel(growing)' 'bytes.fill(1)'
 refused borrow-conflict 'edit bytes = arena.bytes(piece)' 'arena.reset()' 'bytes.fill(1)'
+refused borrow-escapes '_ = arena.run_frame((edit inside) => inside.bytes(piece))'
 refused edit-overlap 'arena.edit_two(piece, piece, (edit _, edit _) => arena.rewind(frame))'
 refused use-after-move 'var twin = arena' 'twin.rewind(frame)' 'arena.rewind(frame)'
 refused private-field 'arena.block.fill(1)'
