@@ -193,7 +193,7 @@ These hold for any sizes and alignments. The ones about several calls are in pro
 - A mark is refused as `:busy` exactly when its end has a growing piece open. Otherwise it's refused exactly when its end has as many open as the `max_marks` that the arena was made with, and the refusal names that number.
 
 **Frames**
-- `run_frame` leaves scratch with the usage and the open marks that it had before, and with no new growing piece open, whether the work returns or fails. That's for work that doesn't reset the arena, and has no mark that was open at scratch before the frame.
+- `run_frame` leaves scratch with the usage and the open marks that it had before, and with no new growing piece open, whether the work returns or fails. That's for work that doesn't reset the arena, and isn't handed one of the marks that were already open at scratch.
 - It passes on such work's result, and any work's failure.
 - It's refused, and changes nothing, when scratch is busy or has no mark to spare.
 - No frame changes the capacity or the limit on marks, or brings back a released piece or a stale mark.

@@ -1,4 +1,5 @@
 # Reviews
+The owner has since decided on every gap below. The first review's 2 and 8, and the second's 1 and 2, have been dealt with, and the rest are accepted as they're documented.
 
 ## 2027-01-06, at 010dcbc
 **No bug found.** The package was tried from a separate project that added it with `stet add`.
