@@ -600,7 +600,7 @@ pub fn rewind_releases_finished_pieces_for_good(
   not arena.is_live(piece)
 }
 
-// Rule 5 across a reset. This is about any piece, whether it was allocated, started or finished.
+// Rule 11. This is about any piece, whether it was allocated, started or finished.
 pub fn reset_releases_every_piece_for_good(
   edit arena: Arena,
   maker: Step,
