@@ -40,6 +40,16 @@ test "a piece is refused if only its padding doesn't fit" {
   expect arena.available() == 15
 }
 
+test "an empty piece is aligned too, and its padding has to fit" {
+  var arena = Arena(16)
+  _ = arena.allocate(:track, 1)
+  expect arena.allocate(:track, 0, alignment: 8).offset == 8
+  expect arena.used(:track) == 8
+  expect arena.allocate(:scratch, 1).offset == 15
+  expect arena.allocate(:track, 0, alignment: 16) fails :no_room
+  expect arena.available() == 7
+}
+
 test "an absurd request is refused, and changes nothing" {
   most = Int.max_value()
   least = Int.min_value()
@@ -206,6 +216,22 @@ test "two pieces are lent in the order that they were named" {
 
   expect sizes == (2, 3)
   expect arena.bytes(source) == [7, 7] and arena.bytes(target) == [0, 7, 7]
+}
+
+data Crash { car: Int }
+
+test "a closure that's lent two pieces and then fails leaves its writes in them" {
+  var arena = Arena(16)
+  corner = arena.allocate(:track, 2)
+  spark = arena.allocate(:scratch, 2)
+  expect arena.edit_two(corner, spark, (edit corner_bytes, edit spark_bytes) => {
+    spark_bytes.fill(7)
+    corner_bytes.fill(9)
+    fail Crash { car: 3 }
+  }) fails Crash { car: 3 }
+
+  expect arena.bytes(spark) == [7, 7] and arena.bytes(corner) == [9, 9]
+  expect arena.available() == 12
 }
 
 test "a released piece gives no access to the piece that took its place" {

@@ -1,5 +1,5 @@
 // Examples of frames that work and frames that fail, as a game sees them.
-import racing_arena { Arena, StaleMark, TooManyMarks }
+import racing_arena { Arena, Mark, Piece, StaleMark, TooManyMarks }
 
 data Crash { car: Int }
 
@@ -108,4 +108,67 @@ test "work that closes its frame's mark is told so, unless it has a failure of i
 
   expect reason == if crashes { "crash" } else { "stale" }
   expect arena.used(:scratch) == 8
+}
+
+test "frames nest up to the limit on marks, and each gives back its own scratch" {
+  var arena = Arena(64, max_marks: 2)
+  arena.run_frame((edit outer) => {
+    expect outer.allocate(:scratch, 8).offset == 56
+    outer.run_frame((edit inner) => {
+      expect inner.allocate(:scratch, 8).offset == 48
+      expect inner.run_frame((edit _) => panic("it ran")) fails TooManyMarks { max_marks: 2 }
+    })
+
+    expect outer.used(:scratch) == 8
+  })
+
+  expect arena.used(:scratch) == 0 and arena.peak() == 16
+}
+
+test "a failed frame's writes stay written, and its mark at the track stays open" {
+  var arena = Arena(64), track_mark: Mark? = none
+  corner = arena.allocate(:track, 4)
+  expect arena.run_frame((edit frame) => {
+    frame.bytes(corner).fill(7)
+    track_mark = frame.mark(:track)
+    _ = frame.allocate(:track, 10)
+    _ = frame.allocate(:scratch, 51)
+  }) fails :no_room
+
+  expect arena.bytes(corner) == [7, 7, 7, 7] and arena.used(:track) == 14
+
+  arena.rewind(try track_mark)
+  expect arena.used(:track) == 4 and arena.peak() == 14
+}
+
+test "a reset in an inner frame fails both frames, and later frames work" {
+  var arena = Arena(64), survivor: Piece? = none, refusals = List<Text>()
+  arena.run_frame((edit outer) => {
+    _ = outer.allocate(:scratch, 8)
+    outer.run_frame((edit inner) => {
+      inner.reset()
+      survivor = inner.allocate(:scratch, 5)
+    }) catch refusal {
+      refusals.push("inner: {refusal}")
+    }
+  }) catch refusal {
+    refusals.push("outer: {refusal}")
+  }
+
+  expect refusals == ["inner: the mark is no longer open", "outer: the mark is no longer open"]
+  piece = try survivor
+  expect piece.offset == 59 and arena.is_live(piece) and arena.peak() == 5
+
+  expect arena.run_frame((edit frame) => frame.allocate(:scratch, 8).offset) == 51
+  expect arena.used(:scratch) == 5
+}
+
+test "a frame gives back padding that took the whole block" {
+  var arena = Arena(1024)
+  arena.run_frame((edit frame) => {
+    expect frame.allocate(:scratch, 1, alignment: 4096).offset == 0
+    expect frame.allocate(:track, 1) fails :no_room
+  })
+
+  expect arena.available() == 1024 and arena.peak() == 1024
 }

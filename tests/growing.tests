@@ -113,6 +113,21 @@ test "an empty growing piece has no bytes to lend twice" {
   expect arena.edit_two(empty, empty, (edit a, edit b) => a.size + b.size) == 0
 }
 
+test "a growing piece that's resized to 0 keeps its padding, and its end stays busy" {
+  var arena = Arena(64)
+  _ = arena.allocate(:scratch, 3)
+  growing = arena.start_growing(:scratch, 20, alignment: 16)
+  expect arena.offset_of(growing) == 32
+
+  arena.resize(growing, 0)
+  expect arena.offset_of(growing) == 48 and arena.used(:scratch) == 16
+  expect arena.allocate(:scratch, 1) fails :busy
+  expect arena.run_frame((edit _) => panic("it ran")) fails :busy
+
+  arena.cancel(growing)
+  expect arena.used(:scratch) == 3 and arena.peak() == 32
+}
+
 test "a growing track piece stays where it is" {
   var arena = Arena(64)
   _ = arena.allocate(:track, 3)
