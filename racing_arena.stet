@@ -344,9 +344,7 @@ pub inline fn Arena.allocate(edit self, end: End, size: Int, alignment: Int = 1)
       start
     }
     :scratch => {
-      if size > @scratch.edge { fail :no_room }
-      start = align_down(@scratch.edge - size, alignment)
-      if start < @track.edge { fail :no_room }
+      start = @scratch_offset(@scratch.edge, size, alignment)
       @scratch.edge = start
       start
     }
@@ -356,6 +354,17 @@ pub inline fn Arena.allocate(edit self, end: End, size: Int, alignment: Int = 1)
   // the cache holds up all those after it.
   @block.prefetch(offset)
   @stack(end).piece(end, offset, size)
+}
+
+// Where a scratch piece goes: at the highest aligned offset that keeps it below `edge`. It's
+// refused if that would reach into the track.
+inline fn Arena.scratch_offset(self, edge: Size, size: Int, alignment: Int) -> Size fails Refusal {
+  require size >= 0, alignment >= 1
+
+  if size > edge { fail :no_room }
+  offset = align_down(edge - size, alignment)
+  if offset < @track.edge { fail :no_room }
+  offset
 }
 
 // Marks one end, so that `rewind` can release whatever is allocated there from now on. The mark
@@ -547,12 +556,7 @@ pub inline fn Arena.resize(edit self, growing: GrowingPiece, size: Int) fails Pi
       if size > @scratch.edge - piece.offset { fail Refusal.no_room }
       piece.offset
     }
-    :scratch => {
-      if size > growth.edge_at_start { fail Refusal.no_room }
-      start = align_down(growth.edge_at_start - size, growth.alignment)
-      if start < @track.edge { fail Refusal.no_room }
-      start
-    }
+    :scratch => @scratch_offset(growth.edge_at_start, size, growth.alignment)
   }
 
   if size < piece.size { @record_peaks(growing.end) }
