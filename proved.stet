@@ -3,7 +3,7 @@
 // stale or made-up ones.
 import ./racing_arena {
   Arena, End, GrowingPiece, Mark, Piece, PieceError, Refusal, StaleMark, TooManyMarks,
-  only_released,
+  released_stays_released,
 }
 
 pub data Request { end: End, size: Int, alignment: Int }
@@ -93,7 +93,7 @@ pub fn write(edit arena: Arena, held: Held, values: [u8]) fails PieceError {
   claim fails == (place is none)
   claim if fails { identical(arena, old arena) }
   claim if place is some(piece) and values.size == piece.size { holds(arena, held, values) }
-  claim arena.has_same_layout(old arena)
+  claim arena.differs_only_in_bytes(old arena)
   claim every at, byte in (old arena).contents() {
     covers(old arena, held, at) or arena.contents()[at] == byte
   }
@@ -130,7 +130,7 @@ pub fn exchange(edit arena: Arena, both: Exchange) -> (List<u8>, List<u8>)
   }
 
   claim if not is_lent { identical(arena, old arena) }
-  claim arena.has_same_layout(old arena)
+  claim arena.differs_only_in_bytes(old arena)
   claim every at, byte in (old arena).contents() {
     covers(old arena, both.a, at) or covers(old arena, both.b, at) or arena.contents()[at] == byte
   }
@@ -174,10 +174,10 @@ spec fn lie_apart(arena: Arena, a: Held, b: Held) -> Bool {
 }
 
 // What stays true of a piece once the arena has returned it.
-spec fn has_given(arena: Arena, held: Held) -> Bool {
-  match held {
-    :ordinary(piece) => arena.has_issued(piece)
-    :growing(growing) => arena.has_started(growing)
+spec fn Held.was_issued_by(self, arena: Arena) -> Bool {
+  match self {
+    :ordinary(piece) => piece.was_issued_by(arena)
+    :growing(growing) => growing.was_issued_by(arena)
   }
 }
 
@@ -187,13 +187,13 @@ spec fn are_apart(a: Piece, b: Piece) -> Bool {
 
 // Takes one step, which may be refused. Returns the piece that it allocated, started or finished.
 fn attempt(edit arena: Arena, step: Step) -> Held? {
-  claim only_released(old arena, arena)
+  claim released_stays_released(old arena, arena)
   claim every end: End { arena.numbers_used(end) <= (old arena).numbers_used(end) + 1 }
-  claim if result is some(held) { has_given(arena, held) }
-  claim if result is some(:growing(growing)) { not (old arena).has_started(growing) }
+  claim if result is some(held) { held.was_issued_by(arena) }
+  claim if result is some(:growing(growing)) { not growing.was_issued_by(old arena) }
   claim if result is some(:ordinary(piece)) {
     every other: Piece {
-      if (old arena).is_live(other) and (step is :allocate(_) or (old arena).has_issued(other)) {
+      if (old arena).is_live(other) and (step is :allocate(_) or other.was_issued_by(old arena)) {
         are_apart(other, piece)
       }
     }
@@ -201,7 +201,7 @@ fn attempt(edit arena: Arena, step: Step) -> Held? {
 
   // A growing piece only moves or changes its size when it's resized itself.
   claim every growing: GrowingPiece {
-    if (old arena).has_started(growing) and arena.is_growing(growing) {
+    if growing.was_issued_by(old arena) and arena.is_growing(growing) {
       arena.as_piece(growing) == (old arena).as_piece(growing)
         or step is :resize(resized, _) and resized == growing
     }
@@ -237,7 +237,7 @@ fn attempt(edit arena: Arena, step: Step) -> Held? {
 // Whatever was released or stale before the steps still is after them, and a mark that stays open
 // leads back to the same edge.
 fn run(edit arena: Arena, steps: [Step]) {
-  claim only_released(old arena, arena)
+  claim released_stays_released(old arena, arena)
   claim has_same_limits(old arena, arena)
 
   for done, step in steps {
@@ -319,7 +319,7 @@ pub fn rewind_releases_newer_pieces_for_good(
   arena.rewind(mark)
 
   // `run` keeps a piece released if the arena handed it out.
-  prove arena.has_issued(piece) and not arena.is_live(piece)
+  prove piece.was_issued_by(arena) and not arena.is_live(piece)
   run(edit arena, steps[2])
 
   not arena.is_live(piece)
@@ -455,8 +455,8 @@ pub fn only_its_holder_changes_a_piece(
   spec place = place_of(arena, held)
   spec contents = arena.contents()
   for step in steps[1] {
-    invariant has_given(arena, held)
-    invariant every other in others { has_given(arena, other) }
+    invariant held.was_issued_by(arena)
+    invariant every other in others { other.was_issued_by(arena) }
     invariant if held is :growing(_) { not others.has(held) }
     invariant if place_of(arena, held) is some(piece) {
       place == piece and every at in piece.offset..piece.offset + piece.size {
@@ -594,7 +594,7 @@ pub fn rewind_releases_finished_pieces_for_good(
   arena.rewind(mark)
 
   // `run` keeps a piece released if the arena handed it out.
-  prove arena.has_issued(piece) and not arena.is_live(piece)
+  prove piece.was_issued_by(arena) and not arena.is_live(piece)
   run(edit arena, steps[2])
 
   not arena.is_live(piece)
@@ -613,7 +613,7 @@ pub fn reset_releases_every_piece_for_good(
   arena.reset()
 
   // `run` keeps a piece released if the arena handed it out.
-  prove has_given(arena, held) and place_of(arena, held) is none
+  prove held.was_issued_by(arena) and place_of(arena, held) is none
   run(edit arena, steps[1])
 
   proof_only(place_of(arena, held) is none)
@@ -714,7 +714,7 @@ inline fn as_reply(
 }
 
 spec fn are_in_step(a: Arena, from_a: Given, b: Arena, from_b: Given) -> Bool {
-  a.is_like(b)
+  a.differs_only_in_bytes_and_numbering(b)
     and from_a.pieces.size == from_b.pieces.size
     and from_a.marks.size == from_b.marks.size
     and (every at, held in from_a.pieces {
@@ -794,7 +794,7 @@ pub fn frame(edit arena: Arena, edit given: Given, calls: [Call], ending: Reply)
       and has_scratch_marks_of(old arena, arena)
   }
 
-  claim only_released(old arena, arena) and has_same_limits(old arena, arena)
+  claim released_stays_released(old arena, arena) and has_same_limits(old arena, arena)
 
   as_reply(() => arena.run_frame((edit inside) => {
     work(edit inside, edit given, calls)
@@ -805,7 +805,7 @@ pub fn frame(edit arena: Arena, edit given: Given, calls: [Call], ending: Reply)
 // Whether these calls have no way to close a mark that's open at scratch now.
 spec fn keeps_scratch_marks(arena: Arena, given: Given, calls: [Call]) -> Bool {
   (every call in calls { call is not :reset }) and every mark in given.marks {
-    arena.has_made(mark) and (mark.end is :track or not arena.is_open(mark))
+    mark.was_issued_by(arena) and (mark.end is :track or not arena.is_open(mark))
   }
 }
 
@@ -819,10 +819,10 @@ fn work(edit arena: Arena, edit given: Given, calls: [Call]) {
   spec stays_inside = keeps_scratch_marks(old arena, old given, calls)
 
   claim if stays_inside { has_scratch_marks_of(old arena, arena) }
-  claim only_released(old arena, arena) and has_same_limits(old arena, arena)
+  claim released_stays_released(old arena, arena) and has_same_limits(old arena, arena)
 
   for call in calls {
-    invariant only_released(old arena, arena)
+    invariant released_stays_released(old arena, arena)
     invariant if stays_inside { has_scratch_marks_of(old arena, arena) }
     invariant if stays_inside {
       every mark in given.marks { mark.end is :track or not (old arena).is_open(mark) }

@@ -199,7 +199,7 @@ pub unique type Arena { block: List<u8>, track: Stack, scratch: Stack, least_ava
   }
 
   // No call brings a released piece or a stale mark back, or leaves one that a later call could.
-  claim every pub method except [bytes, run_frame] { only_released(old self, self) }
+  claim every pub method except [bytes, run_frame] { released_stays_released(old self, self) }
 
   // Only the game writes to the block, through the bytes that it's lent, unless a resize moves
   // them.
@@ -321,10 +321,10 @@ pub inline fn Arena.allocate(edit self, end: End, size: Int, alignment: Int = 1)
 
   claim if fails { identical(self, old self) }
   claim if succeeds {
-    @is_live(result) and @has_issued(result) and not @is_busy(end)
+    @is_live(result) and result.was_issued_by(self) and not @is_busy(end)
   }
 
-  claim releases_nothing(old self, self)
+  claim live_stays_live(old self, self)
   claim every either: End { @open_marks(either) == (old self).open_marks(either) }
 
   if size < 0 { fail :negative_size }
@@ -383,7 +383,7 @@ pub inline fn Arena.mark(edit self, end: End) -> Mark fails Refusal | TooManyMar
 
   claim if succeeds { result.end == end and @is_open(result) } else { identical(self, old self) }
   claim every either: End { @is_busy(either) == (old self).is_busy(either) }
-  claim releases_nothing(old self, self) and @available() == (old self).available()
+  claim live_stays_live(old self, self) and @available() == (old self).available()
 
   edit stack = @stack(end)
   if stack.growth is not none { fail Refusal.busy }
@@ -466,10 +466,10 @@ pub fn Arena.start_growing(edit self, end: End, size: Int, alignment: Int = 1) -
   claim never allocates
   claim if fails { identical(self, old self) }
   claim if succeeds {
-    result.end == end and @is_growing(result) and not (old self).has_started(result)
+    result.end == end and @is_growing(result) and not result.was_issued_by(old self)
   }
 
-  claim releases_nothing(old self, self) and leaves_the_rest(end, old self, self)
+  claim live_stays_live(old self, self) and leaves_the_rest(end, old self, self)
 
   edge_at_start = @stack(end).edge
   piece = @allocate(end, size, alignment)
@@ -578,7 +578,7 @@ pub fn Arena.finish(edit self, growing: GrowingPiece) -> Piece fails PieceError 
     fails :released and identical(self, old self)
   }
 
-  claim if succeeds { @is_live(result) and @has_issued(result) }
+  claim if succeeds { @is_live(result) and result.was_issued_by(self) }
   claim @available() == (old self).available() and leaves_the_rest(growing.end, old self, self)
 
   growth = @growth_of(growing) else fail :released
@@ -676,7 +676,7 @@ pub inline fn Arena.edit_two<R: Any, E>(
   f: fn(edit [u8], edit [u8]) -> R fails E,
 ) -> R fails PieceError | E {
   // These hold even if `f` fails. What it's lent, and when, is claimed in proved.stet.
-  claim @has_same_layout(old self)
+  claim @differs_only_in_bytes(old self)
   claim every at, byte in old @block {
     (old self).lends(a, at) or (old self).lends(b, at) or @block[at] == byte
   }
@@ -718,7 +718,7 @@ inline fn distance_up(offset: Size, alignment: Int) -> Int {
 pub spec fn Arena.contents(self) -> [u8] { @block }
 
 // Whether two arenas differ in nothing but the values of their bytes.
-pub spec fn Arena.has_same_layout(self, other: Arena) -> Bool {
+pub spec fn Arena.differs_only_in_bytes(self, other: Arena) -> Bool {
   @block.size == other.block.size
     and identical(@track, other.track)
     and identical(@scratch, other.scratch)
@@ -726,14 +726,14 @@ pub spec fn Arena.has_same_layout(self, other: Arena) -> Bool {
 }
 
 // Whether two arenas differ in nothing but their bytes, and where their numbering has got to.
-pub spec fn Arena.is_like(self, other: Arena) -> Bool {
+pub spec fn Arena.differs_only_in_bytes_and_numbering(self, other: Arena) -> Bool {
   @block.size == other.block.size
-    and @track.is_like(other.track)
-    and @scratch.is_like(other.scratch)
+    and @track.differs_only_in_numbering(other.track)
+    and @scratch.differs_only_in_numbering(other.scratch)
     and @least_available == other.least_available
 }
 
-spec fn Stack.is_like(self, other: Stack) -> Bool {
+spec fn Stack.differs_only_in_numbering(self, other: Stack) -> Bool {
   @edge == other.edge
     and @farthest_edge == other.farthest_edge
     and @depth == other.depth
@@ -845,18 +845,18 @@ spec fn Arena.is_plainly_live(self, piece: Piece) -> Bool {
     and stack.scopes[piece.depth].serial == piece.serial
 }
 
-// What stays true of a piece once this arena has handed it out. No later scope can have its serial,
-// and while its own scope is open, it's live and clear of all that the inner scopes could release,
-// and of all that its end's growing piece could move to or give back.
-pub spec fn Arena.has_issued(self, piece: Piece) -> Bool {
-  stack = @stack(piece.end)
-  piece.serial <= serial_for(piece.end, stack.scopes_opened)
-    and if stack.is_open(piece.depth, piece.serial) {
-      @is_live(piece)
-        and (every inner in piece.depth + 1..=stack.depth {
-          piece.is_behind(stack.scopes[inner].edge_at_start)
+// What stays true of a piece once an arena has issued it. No later scope can have its serial, and
+// while its own scope is open, it's live and clear of all that the inner scopes could release, and
+// of all that its end's growing piece could move to or give back.
+pub spec fn Piece.was_issued_by(self, arena: Arena) -> Bool {
+  stack = arena.stack(@end)
+  @serial <= serial_for(@end, stack.scopes_opened)
+    and if stack.is_open(@depth, @serial) {
+      arena.is_live(self)
+        and (every inner in @depth + 1..=stack.depth {
+          @is_behind(stack.scopes[inner].edge_at_start)
         })
-        and if stack.growth is some(growth) { piece.is_behind(growth.edge_at_start) }
+        and if stack.growth is some(growth) { @is_behind(growth.edge_at_start) }
     }
 }
 
@@ -868,14 +868,14 @@ spec fn Piece.is_behind(self, edge: Int) -> Bool {
   }
 }
 
-// What stays true of a growing piece once this arena has started it.
-pub spec fn Arena.has_started(self, growing: GrowingPiece) -> Bool {
-  growing.number <= @stack(growing.end).growths_started
+// What stays true of a growing piece once an arena has issued it. No later one can have its number.
+pub spec fn GrowingPiece.was_issued_by(self, arena: Arena) -> Bool {
+  @number <= arena.stack(@end).growths_started
 }
 
-// What stays true of a mark once this arena has made it.
-pub spec fn Arena.has_made(self, mark: Mark) -> Bool {
-  mark.serial <= serial_for(mark.end, @stack(mark.end).scopes_opened)
+// What stays true of a mark once an arena has issued it. No later scope can have its serial.
+pub spec fn Mark.was_issued_by(self, arena: Arena) -> Bool {
+  @serial <= serial_for(@end, arena.stack(@end).scopes_opened)
 }
 
 // How many bytes an open mark's end will hold after a rewind to it.
@@ -887,21 +887,21 @@ pub spec fn Arena.used_at(self, mark: Mark) -> Int {
 
 // Whether all that was released or stale before still is, each mark that's still open leads back to
 // the same edge, and each growing piece that's still open has the same start and alignment.
-pub spec fn only_released(before: Arena, after: Arena) -> Bool {
+pub spec fn released_stays_released(before: Arena, after: Arena) -> Bool {
   (every piece: Piece {
-    if before.has_issued(piece) {
-      after.has_issued(piece) and if after.is_live(piece) { before.is_live(piece) }
+    if piece.was_issued_by(before) {
+      piece.was_issued_by(after) and if after.is_live(piece) { before.is_live(piece) }
     }
   })
     and (every growing: GrowingPiece {
-      if before.has_started(growing) {
-        after.has_started(growing)
+      if growing.was_issued_by(before) {
+        growing.was_issued_by(after)
           and if after.is_growing(growing) { has_same_start(before, after, growing) }
       }
     })
     and every mark: Mark {
-      if before.has_made(mark) {
-        after.has_made(mark)
+      if mark.was_issued_by(before) {
+        mark.was_issued_by(after)
           and if after.is_open(mark) {
             before.is_open(mark) and after.used_at(mark) == before.used_at(mark)
           }
@@ -924,11 +924,13 @@ spec fn leaves_the_rest(end: End, before: Arena, after: Arena) -> Bool {
     and after.open_marks(end) == before.open_marks(end)
     and (every mark: Mark { after.is_open(mark) == before.is_open(mark) })
     and every piece: Piece {
-      if before.has_issued(piece) { after.is_live(piece) == before.is_live(piece) }
+      if piece.was_issued_by(before) { after.is_live(piece) == before.is_live(piece) }
     }
 }
 
-spec fn releases_nothing(before: Arena, after: Arena) -> Bool {
+// Whether every piece that was live before still is, in the same place, and every mark that was
+// open still is.
+spec fn live_stays_live(before: Arena, after: Arena) -> Bool {
   (every piece: Piece {
     if before.is_live(piece) { after.is_live(piece) }
   })
