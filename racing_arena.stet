@@ -712,10 +712,185 @@ inline fn distance_up(offset: Size, alignment: Int) -> Int {
   if past == 0 { 0 } else { alignment - past }
 }
 
-// The claims here and in proved.stet are written in terms of these, which are never compiled.
+// The rest of this file is the spec functions that the claims are written in, which are never
+// compiled. Those about one arena come first, and then those that compare two.
+
+// ---- Where bytes lie ----
 
 // All of the block's bytes, whether or not they're in use.
 pub spec fn Arena.contents(self) -> [u8] { @block }
+
+// Whether one of the piece's bytes is at this offset in the block.
+pub spec fn Piece.covers(self, at: Int) -> Bool { @offset <= at < @offset + @size }
+
+// Whether a piece lies between its own end of the block and this edge.
+spec fn Piece.is_behind(self, edge: Int) -> Bool {
+  match @end {
+    :track => @offset + @size <= edge
+    :scratch => edge <= @offset
+  }
+}
+
+// The aligned offset that puts a piece as near to an end's edge as it can be, room or no room.
+spec fn nearest_offset(end: End, edge: Int, size: Int, alignment: Int) -> Int {
+  if alignment < 1 { return edge }
+  match end {
+    :track => if edge % alignment == 0 { edge } else { edge + alignment - edge % alignment }
+    :scratch => edge - size - (edge - size).floor_mod(alignment)
+  }
+}
+
+// Whether one end could have these bytes without reaching into the other's.
+spec fn Arena.stays_clear(self, end: End, offset: Int, size: Int) -> Bool {
+  if end is :track { offset + size <= @scratch.edge } else { @track.edge <= offset }
+}
+
+// ---- Pieces, growing or not ----
+
+// What `is_live` means, without its shortcut.
+spec fn Arena.is_plainly_live(self, piece: Piece) -> Bool {
+  stack = @stack(piece.end)
+  (low, high) = if piece.end is :track { (0, stack.edge) } else { (stack.edge, @block.size) }
+  low <= piece.offset
+    and piece.offset + piece.size <= high
+    and piece.depth <= stack.depth
+    and stack.scopes[piece.depth].serial == piece.serial
+}
+
+// The ordinary piece that a growing one would be if it were finished now, or none if it's released.
+pub spec fn Arena.as_piece(self, growing: GrowingPiece) -> Piece? {
+  stack = @stack(growing.end)
+  if stack.growth is some(growth) and stack.growths_started == growing.number {
+    growth.piece
+  } else {
+    none
+  }
+}
+
+// Whether a growing piece is still open.
+pub spec fn Arena.is_growing(self, growing: GrowingPiece) -> Bool { @as_piece(growing) is not none }
+
+// Whether an end has a growing piece open.
+pub spec fn Arena.is_busy(self, end: End) -> Bool { @stack(end).growth is not none }
+
+// Whether a piece of either kind is live, and has a byte at this offset in the block.
+spec fn Arena.lends(self, piece: any Lendable, at: Int) -> Bool {
+  @place_of(piece.as_any()) is some(place) and place.covers(at)
+}
+
+// ---- Marks ----
+
+// Whether the end can still be rewound to this mark.
+pub spec fn Arena.is_open(self, mark: Mark) -> Bool {
+  @stack(mark.end).is_open(mark.depth, mark.serial)
+}
+
+// How many bytes an open mark's end will hold after a rewind to it.
+pub spec fn Arena.used_at(self, mark: Mark) -> Int {
+  if not @is_open(mark) { return 0 }
+  edge = @stack(mark.end).scopes[mark.depth].edge_at_start
+  if mark.end is :track { edge } else { @block.size - edge }
+}
+
+// How many marks an end has open.
+pub spec fn Arena.open_marks(self, end: End) -> Int { @stack(end).depth }
+
+// How many marks an end may have open at once.
+pub spec fn Arena.max_marks(self, end: End) -> Int { @stack(end).scopes.size - 1 }
+
+// ---- What an arena has issued ----
+// A claim about every piece or mark takes in made-up ones too, and `was_issued_by` leaves out those
+// that the arena can't have returned.
+
+// What stays true of a piece once an arena has issued it. No later scope can have its serial, and
+// while its own scope is open, it's live and clear of all that the inner scopes could release, and
+// of all that its end's growing piece could move to or give back.
+pub spec fn Piece.was_issued_by(self, arena: Arena) -> Bool {
+  stack = arena.stack(@end)
+  @serial <= serial_for(@end, stack.scopes_opened)
+    and if stack.is_open(@depth, @serial) {
+      arena.is_live(self)
+        and (every inner in @depth + 1..=stack.depth {
+          @is_behind(stack.scopes[inner].edge_at_start)
+        })
+        and if stack.growth is some(growth) { @is_behind(growth.edge_at_start) }
+    }
+}
+
+// What stays true of a growing piece once an arena has issued it. No later one can have its number.
+pub spec fn GrowingPiece.was_issued_by(self, arena: Arena) -> Bool {
+  @number <= arena.stack(@end).growths_started
+}
+
+// What stays true of a mark once an arena has issued it. No later scope can have its serial.
+pub spec fn Mark.was_issued_by(self, arena: Arena) -> Bool {
+  @serial <= serial_for(@end, arena.stack(@end).scopes_opened)
+}
+
+// How many marks, resets and growing pieces an end has ever had.
+pub spec fn Arena.numbers_used(self, end: End) -> Int {
+  @stack(end).scopes_opened + @stack(end).growths_started
+}
+
+// ---- One arena, before and after a call ----
+
+// Whether every piece that was live before still is, in the same place, and every mark that was
+// open still is.
+spec fn live_stays_live(before: Arena, after: Arena) -> Bool {
+  (every piece: Piece {
+    if before.is_live(piece) { after.is_live(piece) }
+  })
+    and (every growing: GrowingPiece {
+      if before.is_growing(growing) { after.as_piece(growing) == before.as_piece(growing) }
+    })
+    and every mark: Mark {
+      if before.is_open(mark) { after.is_open(mark) }
+    }
+}
+
+// Whether all that was released or stale before still is, each mark that's still open leads back to
+// the same edge, and each growing piece that's still open has the same start and alignment.
+pub spec fn released_stays_released(before: Arena, after: Arena) -> Bool {
+  (every piece: Piece {
+    if piece.was_issued_by(before) {
+      piece.was_issued_by(after) and if after.is_live(piece) { before.is_live(piece) }
+    }
+  })
+    and (every growing: GrowingPiece {
+      if growing.was_issued_by(before) {
+        growing.was_issued_by(after)
+          and if after.is_growing(growing) { has_same_start(before, after, growing) }
+      }
+    })
+    and every mark: Mark {
+      if mark.was_issued_by(before) {
+        mark.was_issued_by(after)
+          and if after.is_open(mark) {
+            before.is_open(mark) and after.used_at(mark) == before.used_at(mark)
+          }
+      }
+    }
+}
+
+// Whether a growing piece was open before, and is still placed from the same edge and alignment.
+spec fn has_same_start(before: Arena, after: Arena, growing: GrowingPiece) -> Bool {
+  before.is_growing(growing)
+    and before.stack(growing.end).growth is some(earlier)
+    and after.stack(growing.end).growth is some(later)
+    and later.edge_at_start == earlier.edge_at_start
+    and later.alignment == earlier.alignment
+}
+
+// Whether the other end is just as it was, and this one has the same marks and ordinary pieces.
+spec fn leaves_the_rest(end: End, before: Arena, after: Arena) -> Bool {
+  other: End = if end is :track { :scratch } else { :track }
+  identical(after.stack(other), before.stack(other))
+    and after.open_marks(end) == before.open_marks(end)
+    and (every mark: Mark { after.is_open(mark) == before.is_open(mark) })
+    and every piece: Piece {
+      if piece.was_issued_by(before) { after.is_live(piece) == before.is_live(piece) }
+    }
+}
 
 // Whether two arenas differ in nothing but the values of their bytes.
 pub spec fn Arena.differs_only_in_bytes(self, other: Arena) -> Bool {
@@ -724,6 +899,10 @@ pub spec fn Arena.differs_only_in_bytes(self, other: Arena) -> Bool {
     and identical(@scratch, other.scratch)
     and @least_available == other.least_available
 }
+
+// ---- Two arenas that run the same race ----
+// An arena that was reset goes on numbering its scopes and growing pieces, and a new one starts
+// from 0.
 
 // Whether two arenas differ in nothing but their bytes, and where their numbering has got to.
 pub spec fn Arena.differs_only_in_bytes_and_numbering(self, other: Arena) -> Bool {
@@ -764,6 +943,7 @@ pub spec fn Arena.matches_piece(self, ours: Piece, other: Arena, theirs: Piece) 
     and @stack(ours.end).age(ours.serial) == other.stack(ours.end).age(theirs.serial)
 }
 
+// Whether a growing piece is to this arena what another one is to another arena.
 pub spec fn Arena.matches_growing(
   self,
   ours: GrowingPiece,
@@ -775,169 +955,9 @@ pub spec fn Arena.matches_growing(
       == other.stack(ours.end).growths_started - theirs.number
 }
 
+// Whether a mark is to this arena what another mark is to another arena.
 pub spec fn Arena.matches_mark(self, ours: Mark, other: Arena, theirs: Mark) -> Bool {
   ours.end == theirs.end
     and ours.depth == theirs.depth
     and @stack(ours.end).age(ours.serial) == other.stack(ours.end).age(theirs.serial)
-}
-
-// Whether one of the piece's bytes is at this offset in the block.
-pub spec fn Piece.covers(self, at: Int) -> Bool { @offset <= at < @offset + @size }
-
-// Whether a piece of either kind is live, and has a byte at this offset in the block.
-spec fn Arena.lends(self, piece: any Lendable, at: Int) -> Bool {
-  @place_of(piece.as_any()) is some(place) and place.covers(at)
-}
-
-// Whether the end can still be rewound to this mark.
-pub spec fn Arena.is_open(self, mark: Mark) -> Bool {
-  @stack(mark.end).is_open(mark.depth, mark.serial)
-}
-
-// The aligned offset that puts a piece as near to an end's edge as it can be, room or no room.
-spec fn nearest_offset(end: End, edge: Int, size: Int, alignment: Int) -> Int {
-  if alignment < 1 { return edge }
-  match end {
-    :track => if edge % alignment == 0 { edge } else { edge + alignment - edge % alignment }
-    :scratch => edge - size - (edge - size).floor_mod(alignment)
-  }
-}
-
-// Whether one end could have these bytes without reaching into the other's.
-spec fn Arena.stays_clear(self, end: End, offset: Int, size: Int) -> Bool {
-  if end is :track { offset + size <= @scratch.edge } else { @track.edge <= offset }
-}
-
-// Whether an end has a growing piece open.
-pub spec fn Arena.is_busy(self, end: End) -> Bool { @stack(end).growth is not none }
-
-// The ordinary piece that a growing one would be if it were finished now, or none if it's released.
-pub spec fn Arena.as_piece(self, growing: GrowingPiece) -> Piece? {
-  stack = @stack(growing.end)
-  if stack.growth is some(growth) and stack.growths_started == growing.number {
-    growth.piece
-  } else {
-    none
-  }
-}
-
-// Whether a growing piece is still open.
-pub spec fn Arena.is_growing(self, growing: GrowingPiece) -> Bool { @as_piece(growing) is not none }
-
-// How many marks an end has open.
-pub spec fn Arena.open_marks(self, end: End) -> Int { @stack(end).depth }
-
-// How many marks, resets and growing pieces an end has ever had.
-pub spec fn Arena.numbers_used(self, end: End) -> Int {
-  @stack(end).scopes_opened + @stack(end).growths_started
-}
-
-// How many marks an end may have open at once.
-pub spec fn Arena.max_marks(self, end: End) -> Int { @stack(end).scopes.size - 1 }
-
-// What `is_live` means, without its shortcut.
-spec fn Arena.is_plainly_live(self, piece: Piece) -> Bool {
-  stack = @stack(piece.end)
-  (low, high) = if piece.end is :track { (0, stack.edge) } else { (stack.edge, @block.size) }
-  low <= piece.offset
-    and piece.offset + piece.size <= high
-    and piece.depth <= stack.depth
-    and stack.scopes[piece.depth].serial == piece.serial
-}
-
-// What stays true of a piece once an arena has issued it. No later scope can have its serial, and
-// while its own scope is open, it's live and clear of all that the inner scopes could release, and
-// of all that its end's growing piece could move to or give back.
-pub spec fn Piece.was_issued_by(self, arena: Arena) -> Bool {
-  stack = arena.stack(@end)
-  @serial <= serial_for(@end, stack.scopes_opened)
-    and if stack.is_open(@depth, @serial) {
-      arena.is_live(self)
-        and (every inner in @depth + 1..=stack.depth {
-          @is_behind(stack.scopes[inner].edge_at_start)
-        })
-        and if stack.growth is some(growth) { @is_behind(growth.edge_at_start) }
-    }
-}
-
-// Whether a piece lies between its own end of the block and this edge.
-spec fn Piece.is_behind(self, edge: Int) -> Bool {
-  match @end {
-    :track => @offset + @size <= edge
-    :scratch => edge <= @offset
-  }
-}
-
-// What stays true of a growing piece once an arena has issued it. No later one can have its number.
-pub spec fn GrowingPiece.was_issued_by(self, arena: Arena) -> Bool {
-  @number <= arena.stack(@end).growths_started
-}
-
-// What stays true of a mark once an arena has issued it. No later scope can have its serial.
-pub spec fn Mark.was_issued_by(self, arena: Arena) -> Bool {
-  @serial <= serial_for(@end, arena.stack(@end).scopes_opened)
-}
-
-// How many bytes an open mark's end will hold after a rewind to it.
-pub spec fn Arena.used_at(self, mark: Mark) -> Int {
-  if not @is_open(mark) { return 0 }
-  edge = @stack(mark.end).scopes[mark.depth].edge_at_start
-  if mark.end is :track { edge } else { @block.size - edge }
-}
-
-// Whether all that was released or stale before still is, each mark that's still open leads back to
-// the same edge, and each growing piece that's still open has the same start and alignment.
-pub spec fn released_stays_released(before: Arena, after: Arena) -> Bool {
-  (every piece: Piece {
-    if piece.was_issued_by(before) {
-      piece.was_issued_by(after) and if after.is_live(piece) { before.is_live(piece) }
-    }
-  })
-    and (every growing: GrowingPiece {
-      if growing.was_issued_by(before) {
-        growing.was_issued_by(after)
-          and if after.is_growing(growing) { has_same_start(before, after, growing) }
-      }
-    })
-    and every mark: Mark {
-      if mark.was_issued_by(before) {
-        mark.was_issued_by(after)
-          and if after.is_open(mark) {
-            before.is_open(mark) and after.used_at(mark) == before.used_at(mark)
-          }
-      }
-    }
-}
-
-spec fn has_same_start(before: Arena, after: Arena, growing: GrowingPiece) -> Bool {
-  before.is_growing(growing)
-    and before.stack(growing.end).growth is some(earlier)
-    and after.stack(growing.end).growth is some(later)
-    and later.edge_at_start == earlier.edge_at_start
-    and later.alignment == earlier.alignment
-}
-
-// Whether the other end is just as it was, and this one has the same marks and ordinary pieces.
-spec fn leaves_the_rest(end: End, before: Arena, after: Arena) -> Bool {
-  other: End = if end is :track { :scratch } else { :track }
-  identical(after.stack(other), before.stack(other))
-    and after.open_marks(end) == before.open_marks(end)
-    and (every mark: Mark { after.is_open(mark) == before.is_open(mark) })
-    and every piece: Piece {
-      if piece.was_issued_by(before) { after.is_live(piece) == before.is_live(piece) }
-    }
-}
-
-// Whether every piece that was live before still is, in the same place, and every mark that was
-// open still is.
-spec fn live_stays_live(before: Arena, after: Arena) -> Bool {
-  (every piece: Piece {
-    if before.is_live(piece) { after.is_live(piece) }
-  })
-    and (every growing: GrowingPiece {
-      if before.is_growing(growing) { after.as_piece(growing) == before.as_piece(growing) }
-    })
-    and every mark: Mark {
-      if before.is_open(mark) { after.is_open(mark) }
-    }
 }
