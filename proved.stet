@@ -11,6 +11,13 @@ pub data Request { end: End, size: Int, alignment: Int }
 // A piece of either kind.
 pub type Held = ordinary(Piece) | growing(GrowingPiece)
 
+fn Held.end(self) -> End {
+  match self {
+    :ordinary(piece) => piece.end
+    :growing(growing) => growing.end
+  }
+}
+
 // Two pieces to lend at once, the values to leave in each, and whether the closure then fails.
 pub data Exchange { a: Held, b: Held, for_a: List<u8>, for_b: List<u8>, gives_up: Bool }
 pub data GaveUp {}
@@ -69,20 +76,19 @@ fn overwrite(edit bytes: [u8], values: [u8]) {
   if values.size == bytes.size { bytes.copy_from(values) }
 }
 
-// `bytes` shows a live piece's own part of the block, and refuses every other piece as released.
-pub proof fn bytes_reads_just_a_live_piece(arena: Arena, piece: Piece) {
-  claim if arena.is_live(piece) {
-    arena.bytes(piece) == arena.contents()[piece.offset..piece.offset + piece.size]
-  } else {
-    arena.bytes(piece) fails :released
+fn bytes_of(arena: Arena, held: Held) -> edit [u8] fails PieceError {
+  match held {
+    :ordinary(piece) => arena.bytes(piece)
+    :growing(growing) => arena.bytes(growing)
   }
 }
 
-pub proof fn bytes_reads_just_an_open_growing_piece(arena: Arena, growing: GrowingPiece) {
-  claim if arena.as_piece(growing) is some(piece) {
-    arena.bytes(growing) == arena.contents()[piece.offset..piece.offset + piece.size]
+// `bytes` shows a live piece's own part of the block, and refuses every other piece as released.
+pub proof fn bytes_reads_just_a_live_piece(arena: Arena, held: Held) {
+  claim if place_of(arena, held) is some(piece) {
+    bytes_of(arena, held) == arena.contents()[piece.offset..piece.offset + piece.size]
   } else {
-    arena.bytes(growing) fails :released
+    bytes_of(arena, held) fails :released
   }
 }
 
@@ -98,10 +104,7 @@ pub fn write(edit arena: Arena, held: Held, values: [u8]) fails PieceError {
     covers(old arena, held, at) or arena.contents()[at] == byte
   }
 
-  match held {
-    :ordinary(piece) => overwrite(edit arena.bytes(piece), values)
-    :growing(growing) => overwrite(edit arena.bytes(growing), values)
-  }
+  overwrite(edit bytes_of(edit arena, held), values)
 }
 
 // `edit_two` lends two pieces just when both are live and they lie apart. The closure sees their
@@ -305,24 +308,27 @@ pub fn rewind_keeps_older_marks(
   proof_only(arena.is_open(older) == was_open)
 }
 
+// This is about any piece at the mark's end, whether it was allocated, started or finished.
 pub fn rewind_releases_newer_pieces_for_good(
   edit arena: Arena,
-  request: Request,
+  end: End,
+  maker: Step,
   steps: [List<Step>; 3],
-) -> Bool {
+) -> ProofOnly<Bool> {
   claim if succeeds { result }
 
-  mark = arena.mark(request.end)
+  mark = arena.mark(end)
   run(edit arena, steps[0])
-  piece = allocate(edit arena, request)
+  held = attempt(edit arena, maker) else return proof_only(true)
+  if held.end() != end { return proof_only(true) }
   run(edit arena, steps[1])
   arena.rewind(mark)
 
   // `run` keeps a piece released if the arena handed it out.
-  prove piece.was_issued_by(arena) and not arena.is_live(piece)
+  prove held.was_issued_by(arena) and place_of(arena, held) is none
   run(edit arena, steps[2])
 
-  not arena.is_live(piece)
+  proof_only(place_of(arena, held) is none)
 }
 
 pub fn rewind_gives_back_every_byte(edit arena: Arena, end: End, steps: [Step]) -> Bool {
@@ -417,21 +423,6 @@ pub fn peaks_are_the_most_ever_used(
   arena.peak() == most_in_all and arena.peak_of(end) == most_at_end
 }
 
-pub fn writing_stays_inside_its_piece(
-  edit arena: Arena,
-  target: Piece,
-  other: Piece,
-  byte: u8,
-) -> Bool {
-  proved require are_apart(target, other)
-
-  claim if succeeds { result }
-
-  before = copy arena.bytes(other)
-  arena.bytes(target).fill(byte)
-  arena.bytes(other) == before
-}
-
 // Rule 5, from the game's side. A live piece of either kind holds what was put in it, whatever is
 // done with every other piece that the arena has handed out, live or released, and with any mark
 // at all.
@@ -447,10 +438,7 @@ pub fn only_its_holder_changes_a_piece(
   for step in steps[0] { play(edit arena, edit others, step) }
 
   held = attempt(edit arena, maker) else return proof_only(true)
-  values = match held {
-    :ordinary(piece) => copy arena.bytes(piece)
-    :growing(growing) => copy arena.bytes(growing)
-  }
+  values = copy bytes_of(arena, held)
 
   spec place = place_of(arena, held)
   spec contents = arena.contents()
@@ -578,26 +566,6 @@ pub fn closed_growing_piece_is_released_for_good(
 
   run(edit arena, steps[1])
   proof_only(not arena.is_growing(growing))
-}
-
-pub fn rewind_releases_finished_pieces_for_good(
-  edit arena: Arena,
-  growing: GrowingPiece,
-  steps: [List<Step>; 3],
-) -> Bool {
-  claim if succeeds { result }
-
-  mark = arena.mark(growing.end)
-  run(edit arena, steps[0])
-  piece = arena.finish(growing)
-  run(edit arena, steps[1])
-  arena.rewind(mark)
-
-  // `run` keeps a piece released if the arena handed it out.
-  prove piece.was_issued_by(arena) and not arena.is_live(piece)
-  run(edit arena, steps[2])
-
-  not arena.is_live(piece)
 }
 
 // Rule 11. This is about any piece, whether it was allocated, started or finished.
