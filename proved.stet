@@ -18,22 +18,32 @@ fn Held.end(self) -> End {
   }
 }
 
-// Two pieces to lend at once, the values to leave in each, and whether the closure then fails.
-pub data Exchange { a: Held, b: Held, for_a: List<u8>, for_b: List<u8>, gives_up: Bool }
+// What `edit_two`'s closure does: the values that it leaves in each piece, and whether it then
+// fails.
+pub data Edits { for_a: List<u8>, for_b: List<u8>, gives_up: Bool }
+
+// A failure of the game's own.
 pub data GaveUp {}
 
-// The Bool says whether a frame's work fails. That work makes no calls, and `frame` below is about
-// work that does.
-pub type Step =
+// The pieces and marks that a game holds. Each that a call returns is added at the end. A law that
+// takes one as a parameter is proved for any contents, so its calls can name pieces and marks that
+// are stale or made up, and copies of those that the law itself gets later.
+pub data Given { pieces: List<Held> = [], marks: List<Mark> = [] }
+
+// One of a game's calls. It names a piece or a mark by its position in a Given, so the same race
+// can be run in two arenas. An empty frame's work makes no calls, and its Bool says whether that
+// work fails.
+pub type Call =
   | allocate(Request)
   | mark(End)
-  | rewind(Mark)
-  | write(Held, List<u8>)
-  | exchange(Exchange)
+  | rewind(Size)
+  | write(Size, List<u8>)
+  | edit_two(Size, Size, Edits)
   | start(Request)
-  | resize(GrowingPiece, Int)
-  | finish(GrowingPiece)
-  | cancel(GrowingPiece)
+  | resize(Size, Int)
+  | finish(Size)
+  | cancel(Size)
+  | locate(Size)
   | reset
   | empty_frame(Bool)
 
@@ -110,39 +120,39 @@ pub fn write(edit arena: Arena, held: Held, values: [u8]) fails PieceError {
 // `edit_two` lends two pieces just when both are live and they lie apart. The closure sees their
 // bytes in the order that they were named, its writes land in them, and its result or its failure
 // reaches the caller.
-pub fn exchange(edit arena: Arena, both: Exchange) -> (List<u8>, List<u8>)
+pub fn exchange(edit arena: Arena, a: Held, b: Held, edits: Edits) -> (List<u8>, List<u8>)
     fails PieceError | GaveUp {
-  spec a = place_of(old arena, both.a)
-  spec b = place_of(old arena, both.b)
-  spec are_live = a is not none and b is not none
-  spec is_lent = are_live and lie_apart(old arena, both.a, both.b)
+  spec a_place = place_of(old arena, a)
+  spec b_place = place_of(old arena, b)
+  spec are_live = a_place is not none and b_place is not none
+  spec is_lent = are_live and lie_apart(old arena, a, b)
 
   claim (fails PieceError.released) == not are_live
   claim (fails PieceError.lent_twice) == (are_live and not is_lent)
-  claim succeeds == (is_lent and not both.gives_up)
+  claim succeeds == (is_lent and not edits.gives_up)
   claim if succeeds {
-    holds(old arena, both.a, result.0) and holds(old arena, both.b, result.1)
+    holds(old arena, a, result.0) and holds(old arena, b, result.1)
   }
 
-  claim if is_lent and a is some(piece) and both.for_a.size == piece.size {
-    holds(arena, both.a, both.for_a)
+  claim if is_lent and a_place is some(piece) and edits.for_a.size == piece.size {
+    holds(arena, a, edits.for_a)
   }
 
-  claim if is_lent and b is some(piece) and both.for_b.size == piece.size {
-    holds(arena, both.b, both.for_b)
+  claim if is_lent and b_place is some(piece) and edits.for_b.size == piece.size {
+    holds(arena, b, edits.for_b)
   }
 
   claim if not is_lent { identical(arena, old arena) }
   claim arena.differs_only_in_bytes(old arena)
   claim every at, byte in (old arena).contents() {
-    covers(old arena, both.a, at) or covers(old arena, both.b, at) or arena.contents()[at] == byte
+    covers(old arena, a, at) or covers(old arena, b, at) or arena.contents()[at] == byte
   }
 
-  lend_two(edit arena, both.a, both.b, (edit first, edit second) => {
+  lend_two(edit arena, a, b, (edit first, edit second) => {
     seen = (copy first, copy second)
-    overwrite(edit first, both.for_a)
-    overwrite(edit second, both.for_b)
-    if both.gives_up { fail GaveUp {} }
+    overwrite(edit first, edits.for_a)
+    overwrite(edit second, edits.for_b)
+    if edits.gives_up { fail GaveUp {} }
     seen
   })
 }
@@ -188,15 +198,16 @@ spec fn are_apart(a: Piece, b: Piece) -> Bool {
   a.offset + a.size <= b.offset or b.offset + b.size <= a.offset
 }
 
-// Takes one step, which may be refused. Returns the piece that it allocated, started or finished.
-fn attempt(edit arena: Arena, step: Step) -> Held? {
+// Makes one call, which may be refused. Returns the piece that it allocated, started or finished.
+fn attempt(edit arena: Arena, edit given: Given, call: Call) -> Held? {
   claim released_stays_released(old arena, arena)
   claim every end: End { arena.numbers_used(end) <= (old arena).numbers_used(end) + 1 }
+  claim given.pieces == (old given).pieces + if result is some(held) { [held] } else { [] }
   claim if result is some(held) { held.was_issued_by(arena) }
   claim if result is some(:growing(growing)) { not growing.was_issued_by(old arena) }
   claim if result is some(:ordinary(piece)) {
     every other: Piece {
-      if (old arena).is_live(other) and (step is :allocate(_) or other.was_issued_by(old arena)) {
+      if (old arena).is_live(other) and (call is :allocate(_) or other.was_issued_by(old arena)) {
         are_apart(other, piece)
       }
     }
@@ -206,49 +217,47 @@ fn attempt(edit arena: Arena, step: Step) -> Held? {
   claim every growing: GrowingPiece {
     if growing.was_issued_by(old arena) and arena.is_growing(growing) {
       arena.as_piece(growing) == (old arena).as_piece(growing)
-        or step is :resize(resized, _) and resized == growing
+        or call is :resize(position, _) and (old given).pieces.get(position) == :growing(growing)
     }
   }
 
-  // A step only changes the bytes of the pieces that it names.
+  // A call only changes the bytes of the pieces that it names.
   claim every at, byte in (old arena).contents() {
-    arena.contents()[at] == byte or match step {
-      :write(held, _) => covers(arena, held, at)
-      :exchange(both) => covers(arena, both.a, at) or covers(arena, both.b, at)
-      :resize(growing, _) => covers(arena, :growing(growing), at)
+    arena.contents()[at] == byte or match call {
+      :write(position, _) | :resize(position, _) => (old given).covers(arena, position, at)
+      :edit_two(a, b, _) => (old given).covers(arena, a, at) or (old given).covers(arena, b, at)
       else => false
     }
   }
 
-  match step {
-    :allocate(request) => return :ordinary(allocate(edit arena, request) catch _ { return none })
-    :mark(end) => _ = arena.mark(end) catch _ { return none }
-    :rewind(mark) => arena.rewind(mark) catch _ { return none }
-    :write(held, values) => write(edit arena, held, values) catch _ { return none }
-    :exchange(both) => _ = exchange(edit arena, both) catch _ { return none }
-    :start(request) => return :growing(start(edit arena, request) catch _ { return none })
-    :resize(growing, size) => arena.resize(growing, size) catch _ { return none }
-    :finish(growing) => return :ordinary(arena.finish(growing) catch _ { return none })
-    :cancel(growing) => arena.cancel(growing) catch _ { return none }
-    :reset => arena.reset()
-    :empty_frame(gives_up) => empty_frame(edit arena, gives_up) catch _ { return none }
-  }
-
-  none
+  next_position = given.pieces.size
+  _ = reply_to(edit arena, edit given, call)
+  given.pieces.get(next_position)
 }
 
-// Whatever was released or stale before the steps still is after them, and a mark that stays open
-// leads back to the same edge.
-fn run(edit arena: Arena, steps: [Step]) {
+// Whether the piece at a position is live, and one of its bytes is at this offset in the block.
+spec fn Given.covers(self, arena: Arena, position: Size, at: Int) -> Bool {
+  @pieces.get(position) is some(held) and covers(arena, held, at)
+}
+
+// Whether the arena issued each of these pieces, so that none is made up.
+spec fn Given.has_only_pieces_of(self, arena: Arena) -> Bool {
+  every held in @pieces { held.was_issued_by(arena) }
+}
+
+// Makes each call, going on past those that are refused. Whatever was released or stale before them
+// still is after them, and a mark that stays open leads back to the same edge.
+fn attempt_all(edit arena: Arena, edit given: Given, calls: [Call]) {
   claim released_stays_released(old arena, arena)
   claim has_same_limits(old arena, arena)
+  claim if (old given).has_only_pieces_of(old arena) { given.has_only_pieces_of(arena) }
 
-  for done, step in steps {
+  for done, call in calls {
     invariant every end: End {
       arena.numbers_used(end) <= (old arena).numbers_used(end) + done
     }
 
-    _ = attempt(edit arena, step)
+    _ = attempt(edit arena, edit given, call)
   }
 }
 
@@ -260,31 +269,33 @@ spec fn has_same_limits(before: Arena, after: Arena) -> Bool {
 // This is about any two pieces, whether they were allocated, started or finished.
 pub fn live_pieces_never_overlap(
   edit arena: Arena,
-  makers: [Step; 2],
-  steps: [List<Step>; 2],
+  edit given: Given,
+  makers: [Call; 2],
+  calls: [List<Call>; 2],
 ) -> ProofOnly<Bool> {
   claim result
 
-  a = attempt(edit arena, makers[0]) else return proof_only(true)
-  run(edit arena, steps[0])
-  b = attempt(edit arena, makers[1]) else return proof_only(true)
-  run(edit arena, steps[1])
+  a = attempt(edit arena, edit given, makers[0]) else return proof_only(true)
+  attempt_all(edit arena, edit given, calls[0])
+  b = attempt(edit arena, edit given, makers[1]) else return proof_only(true)
+  attempt_all(edit arena, edit given, calls[1])
 
   proof_only(lie_apart(arena, a, b))
 }
 
 pub fn rewind_keeps_older_pieces(
   edit arena: Arena,
-  maker: Step,
+  edit given: Given,
+  maker: Call,
   end: End,
-  steps: [List<Step>; 2],
+  calls: [List<Call>; 2],
 ) -> Bool {
   claim if succeeds { result }
 
-  some(:ordinary(piece)) = attempt(edit arena, maker) else return true
-  run(edit arena, steps[0])
+  some(:ordinary(piece)) = attempt(edit arena, edit given, maker) else return true
+  attempt_all(edit arena, edit given, calls[0])
   mark = arena.mark(end)
-  run(edit arena, steps[1])
+  attempt_all(edit arena, edit given, calls[1])
 
   was_live = arena.is_live(piece)
   arena.rewind(mark)
@@ -293,15 +304,16 @@ pub fn rewind_keeps_older_pieces(
 
 pub fn rewind_keeps_older_marks(
   edit arena: Arena,
+  edit given: Given,
   ends: [End; 2],
-  steps: [List<Step>; 2],
+  calls: [List<Call>; 2],
 ) -> ProofOnly<Bool> {
   claim if succeeds { result }
 
   older = arena.mark(ends[0])
-  run(edit arena, steps[0])
+  attempt_all(edit arena, edit given, calls[0])
   newer = arena.mark(ends[1])
-  run(edit arena, steps[1])
+  attempt_all(edit arena, edit given, calls[1])
 
   spec was_open = arena.is_open(older)
   arena.rewind(newer)
@@ -311,49 +323,56 @@ pub fn rewind_keeps_older_marks(
 // This is about any piece at the mark's end, whether it was allocated, started or finished.
 pub fn rewind_releases_newer_pieces_for_good(
   edit arena: Arena,
+  edit given: Given,
   end: End,
-  maker: Step,
-  steps: [List<Step>; 3],
+  maker: Call,
+  calls: [List<Call>; 3],
 ) -> ProofOnly<Bool> {
   claim if succeeds { result }
 
   mark = arena.mark(end)
-  run(edit arena, steps[0])
-  held = attempt(edit arena, maker) else return proof_only(true)
+  attempt_all(edit arena, edit given, calls[0])
+  held = attempt(edit arena, edit given, maker) else return proof_only(true)
   if held.end() != end { return proof_only(true) }
-  run(edit arena, steps[1])
+  attempt_all(edit arena, edit given, calls[1])
   arena.rewind(mark)
 
-  // `run` keeps a piece released if the arena handed it out.
+  // `attempt_all` keeps a piece released if the arena handed it out.
   prove held.was_issued_by(arena) and place_of(arena, held) is none
-  run(edit arena, steps[2])
+  attempt_all(edit arena, edit given, calls[2])
 
   proof_only(place_of(arena, held) is none)
 }
 
-pub fn rewind_gives_back_every_byte(edit arena: Arena, end: End, steps: [Step]) -> Bool {
+pub fn rewind_gives_back_every_byte(
+  edit arena: Arena,
+  edit given: Given,
+  end: End,
+  calls: [Call],
+) -> Bool {
   claim if succeeds { result }
 
   used = arena.used(end)
   mark = arena.mark(end)
-  run(edit arena, steps)
+  attempt_all(edit arena, edit given, calls)
   arena.rewind(mark)
   arena.used(end) == used
 }
 
 pub fn rewind_makes_marks_stale_for_good(
   edit arena: Arena,
+  edit given: Given,
   end: End,
-  steps: [List<Step>; 3],
+  calls: [List<Call>; 3],
 ) -> Bool {
   claim if succeeds { result }
 
   outer = arena.mark(end)
-  run(edit arena, steps[0])
+  attempt_all(edit arena, edit given, calls[0])
   inner = arena.mark(end)
-  run(edit arena, steps[1])
+  attempt_all(edit arena, edit given, calls[1])
   arena.rewind(outer)
-  run(edit arena, steps[2])
+  attempt_all(edit arena, edit given, calls[2])
 
   refuses(edit arena, inner) and refuses(edit arena, outer)
 }
@@ -365,11 +384,11 @@ fn refuses(edit arena: Arena, mark: Mark) -> Bool {
 
 // The count that `max_marks` limits goes back to what it was before the mark, so a game that
 // rewinds each frame never runs out of marks.
-pub fn rewind_gives_back_its_marks(edit arena: Arena, end: End, steps: [Step]) {
+pub fn rewind_gives_back_its_marks(edit arena: Arena, edit given: Given, end: End, calls: [Call]) {
   claim if succeeds { arena.open_marks(end) == (old arena).open_marks(end) }
 
   mark = arena.mark(end)
-  run(edit arena, steps)
+  attempt_all(edit arena, edit given, calls)
   arena.rewind(mark)
 }
 
@@ -378,13 +397,14 @@ pub fn rewind_gives_back_its_marks(edit arena: Arena, end: End, steps: [Step]) {
 pub fn max_marks_is_the_limit(
   capacity: Size,
   max_marks: u32,
-  steps: [Step],
+  edit given: Given,
+  calls: [Call],
   end: End,
 ) -> ProofOnly<Bool> {
   claim result
 
   var arena = Arena(capacity, max_marks)
-  run(edit arena, steps)
+  attempt_all(edit arena, edit given, calls)
   spec open = arena.open_marks(end)
   _ = arena.mark(end) catch refusal {
     return match refusal {
@@ -401,17 +421,18 @@ pub fn max_marks_is_the_limit(
 pub fn peaks_are_the_most_ever_used(
   capacity: Size,
   max_marks: u32,
-  steps: [Step],
+  edit given: Given,
+  calls: [Call],
   end: End,
 ) -> Bool {
   claim result
 
   var arena = Arena(capacity, max_marks), most_in_all = 0, most_at_end = 0
-  for step in steps {
+  for call in calls {
     invariant arena.peak() == most_in_all and arena.peak_of(end) == most_at_end
 
-    _ = attempt(edit arena, step)
-    if step is :reset {
+    _ = attempt(edit arena, edit given, call)
+    if call is :reset {
       most_in_all = 0
       most_at_end = 0
     }
@@ -429,58 +450,40 @@ pub fn peaks_are_the_most_ever_used(
 pub fn only_its_holder_changes_a_piece(
   capacity: Size,
   max_marks: u32,
-  maker: Step,
-  steps: [List<Step>; 2],
+  marks: List<Mark>,
+  maker: Call,
+  calls: [List<Call>; 2],
 ) -> ProofOnly<Bool> {
   claim if succeeds { result }
 
-  var arena = Arena(capacity, max_marks), others = List<Held>()
-  for step in steps[0] { play(edit arena, edit others, step) }
+  var arena = Arena(capacity, max_marks), others = Given { marks }
+  attempt_all(edit arena, edit others, calls[0])
 
-  held = attempt(edit arena, maker) else return proof_only(true)
+  held = attempt(edit arena, edit others, maker) else return proof_only(true)
+  _ = others.pieces.pop()
   values = copy bytes_of(arena, held)
 
   spec place = place_of(arena, held)
   spec contents = arena.contents()
-  for step in steps[1] {
+  for call in calls[1] {
     invariant held.was_issued_by(arena)
-    invariant every other in others { other.was_issued_by(arena) }
-    invariant if held is :growing(_) { not others.has(held) }
+    invariant others.has_only_pieces_of(arena)
+    invariant if held is :growing(_) { not others.pieces.has(held) }
     invariant if place_of(arena, held) is some(piece) {
       place == piece and every at in piece.offset..piece.offset + piece.size {
         arena.contents()[at] == contents[at]
       }
     }
 
-    invariant every other in others { lie_apart(arena, held, other) }
+    invariant every other in others.pieces { lie_apart(arena, held, other) }
 
-    play(edit arena, edit others, step)
+    _ = attempt(edit arena, edit others, call)
   }
 
   proof_only(holds(arena, held, values))
 }
 
-// Takes a step as a game would, which can only use pieces that it was given.
-fn play(edit arena: Arena, edit given: List<Held>, step: Step) {
-  claim every held: Held {
-    if place_of(arena, held) is some(piece)
-        and every other in old given { lie_apart(arena, held, other) } {
-      every at in piece.offset..piece.offset + piece.size {
-        arena.contents()[at] == (old arena).contents()[at]
-      }
-    }
-  }
-
-  if step is :write(held, _) and not given.has(held) { return }
-  if step is :exchange(both) and not (given.has(both.a) and given.has(both.b)) { return }
-  if step is :resize(growing, _) and not given.has(:growing(growing)) { return }
-  if attempt(edit arena, step) is some(held) { given.push(held) }
-}
-
-// What a request, a start or a resize comes to.
-type Answer = placed(Size, Size) | refused(Refusal)
-
-fn answer_to(edit arena: Arena, request: Request) -> Answer {
+fn answer_to(edit arena: Arena, request: Request) -> Reply {
   piece = allocate(edit arena, request) catch refusal { return :refused(refusal) }
   :placed(piece.offset, piece.size)
 }
@@ -504,20 +507,21 @@ pub fn start_is_placed_or_refused_as_a_request_is(
 // would get with the new size, if the piece weren't there.
 pub fn resize_is_placed_or_refused_as_a_request_is(
   edit arena: Arena,
+  edit given: Given,
   request: Request,
-  steps: [Step],
+  calls: [Call],
   size: Int,
 ) -> Bool {
   claim if succeeds { result }
 
   growing = start(edit arena, request)
-  run(edit arena, steps)
+  attempt_all(edit arena, edit given, calls)
   arena.resize(growing, size) catch Refusal(refusal) {
     arena.cancel(growing)
     return answer_to(edit arena, Request { ..request, size }) == :refused(refusal)
   }
 
-  answer = Answer.placed(arena.offset_of(growing), arena.size_of(growing))
+  answer = Reply.placed(arena.offset_of(growing), arena.size_of(growing))
   used = arena.used(request.end)
   arena.cancel(growing)
   answer_to(edit arena, Request { ..request, size }) == answer and arena.used(request.end) == used
@@ -525,23 +529,29 @@ pub fn resize_is_placed_or_refused_as_a_request_is(
 
 pub fn growing_piece_stays_aligned_and_inside_the_block(
   edit arena: Arena,
+  edit given: Given,
   request: Request,
-  steps: [Step],
+  calls: [Call],
 ) -> Bool {
   claim if succeeds { result }
 
   growing = start(edit arena, request)
-  run(edit arena, steps)
+  attempt_all(edit arena, edit given, calls)
   offset = arena.offset_of(growing)
   offset % request.alignment == 0 and offset + arena.size_of(growing) <= arena.capacity()
 }
 
-pub fn cancel_gives_back_every_byte(edit arena: Arena, request: Request, steps: [Step]) -> Bool {
+pub fn cancel_gives_back_every_byte(
+  edit arena: Arena,
+  edit given: Given,
+  request: Request,
+  calls: [Call],
+) -> Bool {
   claim if succeeds { result }
 
   used = arena.used(request.end)
   growing = start(edit arena, request)
-  run(edit arena, steps)
+  attempt_all(edit arena, edit given, calls)
   arena.cancel(growing)
   arena.used(request.end) == used
 }
@@ -549,76 +559,62 @@ pub fn cancel_gives_back_every_byte(edit arena: Arena, request: Request, steps: 
 // Each use of a growing piece claims to refuse one that isn't open.
 pub fn closed_growing_piece_is_released_for_good(
   edit arena: Arena,
+  edit given: Given,
   request: Request,
-  closer: Step,
-  steps: [List<Step>; 2],
+  closer: Call,
+  calls: [List<Call>; 2],
 ) -> ProofOnly<Bool> {
   claim if succeeds { result }
 
   growing = start(edit arena, request)
-  run(edit arena, steps[0])
+  attempt_all(edit arena, edit given, calls[0])
   match closer {
     :finish(_) => _ = arena.finish(growing)
     :cancel(_) => arena.cancel(growing)
-    :rewind(mark) if mark.end == request.end => arena.rewind(mark)
+    :rewind(at) if given.marks.get(at) is some(mark) and mark.end == request.end =>
+      arena.rewind(mark)
     else => return proof_only(true)
   }
 
-  run(edit arena, steps[1])
+  attempt_all(edit arena, edit given, calls[1])
   proof_only(not arena.is_growing(growing))
 }
 
 // Rule 11. This is about any piece, whether it was allocated, started or finished.
 pub fn reset_releases_every_piece_for_good(
   edit arena: Arena,
-  maker: Step,
-  steps: [List<Step>; 2],
+  edit given: Given,
+  maker: Call,
+  calls: [List<Call>; 2],
 ) -> ProofOnly<Bool> {
   claim result
 
-  held = attempt(edit arena, maker) else return proof_only(true)
-  run(edit arena, steps[0])
+  held = attempt(edit arena, edit given, maker) else return proof_only(true)
+  attempt_all(edit arena, edit given, calls[0])
   arena.reset()
 
-  // `run` keeps a piece released if the arena handed it out.
+  // `attempt_all` keeps a piece released if the arena handed it out.
   prove held.was_issued_by(arena) and place_of(arena, held) is none
-  run(edit arena, steps[1])
+  attempt_all(edit arena, edit given, calls[1])
 
   proof_only(place_of(arena, held) is none)
 }
 
 pub fn reset_makes_every_mark_stale_for_good(
   edit arena: Arena,
+  edit given: Given,
   end: End,
-  steps: [List<Step>; 2],
+  calls: [List<Call>; 2],
 ) -> Bool {
   claim if succeeds { result }
 
   mark = arena.mark(end)
-  run(edit arena, steps[0])
+  attempt_all(edit arena, edit given, calls[0])
   arena.reset()
-  run(edit arena, steps[1])
+  attempt_all(edit arena, edit given, calls[1])
 
   refuses(edit arena, mark)
 }
-
-// A call in a race. It names a piece or a mark by its position among those that the race was given,
-// so the same race can be run in two arenas.
-pub type Call =
-  | allocate(Request)
-  | mark(End)
-  | rewind(Size)
-  | write(Size, List<u8>)
-  | lend_two(Size, Size)
-  | start(Request)
-  | resize(Size, Int)
-  | finish(Size)
-  | cancel(Size)
-  | locate(Size)
-  | reset
-  | empty_frame(Bool)
-
-type Given { pieces: List<Held> = [], marks: List<Mark> = [] }
 
 // What a call tells the game, apart from the values of any bytes.
 type Reply =
@@ -628,18 +624,19 @@ type Reply =
   | unusable(PieceError)
   | too_many(TooManyMarks)
   | stale
+  | gave_up
 
 // A call is left out if the race wasn't given what it names.
 fn make(edit arena: Arena, edit given: Given, call: Call) -> Reply
-    fails Refusal | PieceError | TooManyMarks | StaleMark {
+    fails Refusal | PieceError | TooManyMarks | StaleMark | GaveUp {
   match call {
     :allocate(request) => given.pieces.push(:ordinary(allocate(edit arena, request)))
     :mark(end) => given.marks.push(arena.mark(end))
     :rewind(at) => if given.marks.get(at) is some(mark) { arena.rewind(mark) }
     :write(at, values) => if given.pieces.get(at) is some(held) { write(edit arena, held, values) }
-    :lend_two(first, second) => {
+    :edit_two(first, second, edits) => {
       if given.pieces.get(first) is some(a) and given.pieces.get(second) is some(b) {
-        lend_two(edit arena, a, b, (edit into, edit from) => overwrite(edit into, from))
+        _ = exchange(edit arena, a, b, edits)
       }
     }
     :start(request) => given.pieces.push(:growing(start(edit arena, request)))
@@ -669,7 +666,7 @@ fn reply_to(edit arena: Arena, edit given: Given, call: Call) -> Reply {
 }
 
 inline fn as_reply(
-  f: fn() -> Reply fails Refusal | PieceError | TooManyMarks | StaleMark,
+  f: fn() -> Reply fails Refusal | PieceError | TooManyMarks | StaleMark | GaveUp,
 ) -> Reply {
   f() catch refusal {
     match refusal {
@@ -677,6 +674,7 @@ inline fn as_reply(
       PieceError(reason) => :unusable(reason)
       TooManyMarks(limit) => :too_many(limit)
       StaleMark(_) => :stale
+      GaveUp(_) => :gave_up
     }
   }
 }
@@ -715,14 +713,15 @@ fn reply_alike(
 pub fn race_after_a_reset_goes_as_in_a_new_arena(
   capacity: Size,
   max_marks: u32,
-  earlier: [Step],
+  edit given: Given,
+  earlier: [Call],
   race: [Call],
   end: End,
 ) -> Bool {
   claim result
 
   var reused = Arena(capacity, max_marks), from_reused = Given {}
-  run(edit reused, earlier)
+  attempt_all(edit reused, edit given, earlier)
   reused.reset()
 
   var fresh = Arena(capacity, max_marks), from_fresh = Given {}
@@ -746,7 +745,7 @@ pub fn frame(edit arena: Arena, edit given: Given, calls: [Call], ending: Reply)
   spec was_busy = (old arena).is_busy(:scratch)
   spec starts = not was_busy and (old arena).open_marks(:scratch) < (old arena).max_marks(:scratch)
   spec stays_inside = keeps_scratch_marks(old arena, old given, calls)
-  spec work_fails = ending is :refused(_) | :unusable(_) | :too_many(_) | :stale
+  spec work_fails = ending is :refused(_) | :unusable(_) | :too_many(_) | :stale | :gave_up
 
   claim if not starts { identical(arena, old arena) }
   claim if was_busy { result == :refused(:busy) } else if not starts { result is :too_many(_) }
@@ -800,24 +799,25 @@ fn work(edit arena: Arena, edit given: Given, calls: [Call]) {
   }
 }
 
-// `run_frame` doesn't name PieceError, so that stands for a failure of the game's own too.
-fn end_with(ending: Reply) -> Reply fails Refusal | PieceError | TooManyMarks | StaleMark {
+fn end_with(ending: Reply) -> Reply fails Refusal | PieceError | TooManyMarks | StaleMark | GaveUp {
   match ending {
     :refused(reason) => fail reason
     :unusable(reason) => fail reason
     :too_many(limit) => fail limit
     :stale => fail StaleMark {}
+    :gave_up => fail GaveUp {}
     :done | :placed(_, _) => ending
   }
 }
 
 // The other claims are about calls that return, so a call that stopped the game would meet them
-// all. This starts from a new arena, since a list of steps is too short to overflow the counts of
+// all. This starts from a new arena, since a list of calls is too short to overflow the counts of
 // scopes and growing pieces.
 pub fn every_call_returns(
   capacity: Size,
   max_marks: u32,
-  steps: [Step],
+  edit given: Given,
+  calls: [Call],
   end: End,
   piece: Piece,
   growing: GrowingPiece,
@@ -826,7 +826,7 @@ pub fn every_call_returns(
   claim terminates
 
   var arena = Arena(capacity, max_marks)
-  run(edit arena, steps)
+  attempt_all(edit arena, edit given, calls)
   _ = (arena.capacity(), arena.available(), arena.used(end), arena.peak(), arena.peak_of(end))
   _ = arena.is_live(piece)
   _ = arena.offset_of(growing) catch _ { 0 }
