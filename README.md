@@ -180,7 +180,7 @@ bench/long_list.stet grows a list of 4,000,000 entries of 16 bytes, one at a tim
 An alignment that's a power of two is quickest, and so is a piece from scratch's newest open mark. A Piece takes 32 bytes.
 
 ## What's proved
-These hold for any sizes and alignments. The ones about several calls are in proved.stet, and allow any other calls in between: allocations, marks, rewinds, resets, writes through `bytes` or `edit_two`, and starts, resizes, finishes and cancels.
+These hold for any sizes and alignments. The ones about several calls are in laws/, and allow any other calls in between: allocations, marks, rewinds, resets, writes through `bytes` or `edit_two`, and starts, resizes, finishes and cancels.
 
 **Allocating**
 - Two live pieces, growing or not, never overlap. Each lies inside the block, has the size that was asked for, and is aligned as asked.
@@ -230,7 +230,7 @@ These hold for any sizes and alignments. The ones about several calls are in pro
 - The proofs are about one arena. A piece from another, even a released one, may pass for a live one, and a write through it can then damage this arena's pieces. It still can't reach outside the block. A growing piece from another may pass for this one's open one, and resize, finish or cancel it. A mark from another, even a stale one, may pass for an open one, and a rewind to it then releases this arena's pieces.
 - `edit_two` is proved for a closure that reads both pieces, leaves any values in them, and then returns or fails. Your own code isn't part of the proof, and an index outside the bytes that it's lent still panics.
 - The rules under "Frames" are proved for work that makes any of the arena's calls, and then returns or fails. A frame inside that work, or among the calls in any other rule, is one whose own work makes no calls. Deeper nesting is only tested. Work that replaces the arena that it's lent isn't covered, and the frame's mark is then another arena's.
-- If you add a method to the package, the prover checks that it keeps the limits and the peaks, leaves the block's bytes alone, and brings back no released piece or stale mark. The other rules only cover it once it's added to proved.stet's `Step` and `Call`.
+- If you add a method to the package, the prover checks that it keeps the limits and the peaks, leaves the block's bytes alone, and brings back no released piece or stale mark. The other rules only cover it once it's added to `Call` in laws/calls.stet.
 - Nothing is proved about getting the memory. `Arena(…)` is never refused: it stops the program if the capacity is negative, or the system won't reserve that much. A large block's pages are only supplied as they're first written, so the system can still run out during a race. See [Getting the memory while loading](#getting-the-memory-while-loading).
 
 ## What's only tested

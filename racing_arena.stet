@@ -462,7 +462,7 @@ pub fn Arena.reset(edit self) {
 // until the piece is finished, cancelled or released by a rewind or a reset.
 pub fn Arena.start_growing(edit self, end: End, size: Int, alignment: Int = 1) -> GrowingPiece
     fails Refusal {
-  // Where it's placed, and when it's refused, is claimed in proved.stet.
+  // Where it's placed, and when it's refused, is claimed in laws/growing.stet.
   claim never allocates
   claim if fails { identical(self, old self) }
   claim if succeeds {
@@ -588,7 +588,7 @@ pub fn Arena.finish(edit self, growing: GrowingPiece) -> Piece fails PieceError 
 
 // Closes a growing piece, and gives back all its room, with its padding.
 pub fn Arena.cancel(edit self, growing: GrowingPiece) fails PieceError {
-  // How much it gives back is claimed in proved.stet.
+  // How much it gives back is claimed in laws/growing.stet.
   claim never allocates
   claim if (old self).is_growing(growing) {
     succeeds and not @is_busy(growing.end)
@@ -661,7 +661,7 @@ inline fn Arena.place_of(self, piece: AnyPiece) -> Piece? {
 }
 
 // The bytes of a live piece, growing or not, which can be edited in place if the arena can be. A
-// function that lends a place can't have claims, so this one's are in proved.stet.
+// function that lends a place can't have claims, so this one's are in laws/bytes.stet.
 pub inline fn Arena.bytes(self, piece: any Lendable) -> edit [u8] fails PieceError {
   place = @place_of(piece.as_any()) else fail :released
   @block[place.offset..place.offset + place.size]
@@ -675,7 +675,7 @@ pub inline fn Arena.edit_two<R: Any, E>(
   b: any Lendable,
   f: fn(edit [u8], edit [u8]) -> R fails E,
 ) -> R fails PieceError | E {
-  // These hold even if `f` fails. What it's lent, and when, is claimed in proved.stet.
+  // These hold even if `f` fails. What it's lent, and when, is claimed in laws/bytes.stet.
   claim @differs_only_in_bytes(old self)
   claim every at, byte in old @block {
     (old self).lends(a, at) or (old self).lends(b, at) or @block[at] == byte

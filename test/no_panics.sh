@@ -11,7 +11,7 @@ awk '/^## / { is_wanted = ($0 == "## If your game forbids panics") } is_wanted' 
 
 # The game adds a copy, since other scripts are making and removing files in this folder.
 mkdir "$folder/racing_arena"
-cp ./*.stet "$folder/racing_arena"
+cp -R ./*.stet laws "$folder/racing_arena"
 stet new "$folder/game" tool empty
 cd "$folder/game"
 stet add ../racing_arena games/racing_arena
