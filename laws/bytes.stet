@@ -54,7 +54,7 @@ pub fn only_its_holder_changes_a_piece(
     _ = attempt(edit arena, edit others, call)
   }
 
-  proof_only(holds(arena, held, values))
+  proof_only(holds_values(arena, held, values))
 }
 
 // `bytes` shows a live piece's own part of the block, and refuses every other piece as released.
@@ -72,7 +72,7 @@ pub fn write(edit arena: Arena, held: Held, values: [u8]) fails PieceError {
 
   claim fails == (place is none)
   claim if fails { identical(arena, old arena) }
-  claim if place is some(piece) and values.size == piece.size { holds(arena, held, values) }
+  claim if place is some(piece) and values.size == piece.size { holds_values(arena, held, values) }
   claim arena.differs_only_in_bytes(old arena)
   claim every at, byte in (old arena).contents() {
     covers(old arena, held, at) or arena.contents()[at] == byte
@@ -95,15 +95,15 @@ pub fn exchange(edit arena: Arena, a: Held, b: Held, edits: Edits) -> (List<u8>,
   claim (fails PieceError.lent_twice) == (are_live and not is_lent)
   claim succeeds == (is_lent and not edits.gives_up)
   claim if succeeds {
-    holds(old arena, a, result.0) and holds(old arena, b, result.1)
+    holds_values(old arena, a, result.0) and holds_values(old arena, b, result.1)
   }
 
   claim if is_lent and a_place is some(piece) and edits.for_a.size == piece.size {
-    holds(arena, a, edits.for_a)
+    holds_values(arena, a, edits.for_a)
   }
 
   claim if is_lent and b_place is some(piece) and edits.for_b.size == piece.size {
-    holds(arena, b, edits.for_b)
+    holds_values(arena, b, edits.for_b)
   }
 
   claim if not is_lent { identical(arena, old arena) }

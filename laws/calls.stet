@@ -52,8 +52,9 @@ type Reply =
   | stale
   | gave_up
 
-// A call is left out if the race wasn't given what it names.
-fn make(edit arena: Arena, edit given: Given, call: Call) -> Reply
+// Makes one call, and passes on its refusal. A call is left out if the game wasn't given the piece
+// or the mark that it names.
+fn make_call(edit arena: Arena, edit given: Given, call: Call) -> Reply
     fails Refusal | PieceError | TooManyMarks | StaleMark | GaveUp {
   match call {
     :allocate(request) => given.pieces.push(:ordinary(allocate(edit arena, request)))
@@ -65,7 +66,7 @@ fn make(edit arena: Arena, edit given: Given, call: Call) -> Reply
         _ = exchange(edit arena, a, b, edits)
       }
     }
-    :start(request) => given.pieces.push(:growing(start(edit arena, request)))
+    :start(request) => given.pieces.push(:growing(start_growing(edit arena, request)))
     :resize(at, size) => {
       if given.pieces.get(at) is some(:growing(growing)) { arena.resize(growing, size) }
     }
@@ -91,7 +92,7 @@ fn allocate(edit arena: Arena, request: Request) -> Piece {
   arena.allocate(request.end, request.size, request.alignment)
 }
 
-fn start(edit arena: Arena, request: Request) -> GrowingPiece {
+fn start_growing(edit arena: Arena, request: Request) -> GrowingPiece {
   arena.start_growing(request.end, request.size, request.alignment)
 }
 
@@ -101,8 +102,9 @@ fn empty_frame(edit arena: Arena, gives_up: Bool) {
   arena.run_frame((edit _) => if gives_up { fail Refusal.no_room })
 }
 
+// Makes one call, and returns its refusal as a reply like any other.
 fn reply_to(edit arena: Arena, edit given: Given, call: Call) -> Reply {
-  as_reply(() => make(edit arena, edit given, call))
+  as_reply(() => make_call(edit arena, edit given, call))
 }
 
 inline fn as_reply(
@@ -120,6 +122,7 @@ inline fn as_reply(
 }
 
 // Makes one call, which may be refused. Returns the piece that it allocated, started or finished.
+// The laws rely on its claims for what any call may do.
 fn attempt(edit arena: Arena, edit given: Given, call: Call) -> Held? {
   claim released_stays_released(old arena, arena)
   claim every end: End { arena.numbers_used(end) <= (old arena).numbers_used(end) + 1 }
@@ -129,7 +132,7 @@ fn attempt(edit arena: Arena, edit given: Given, call: Call) -> Held? {
   claim if result is some(:ordinary(piece)) {
     every other: Piece {
       if (old arena).is_live(other) and (call is :allocate(_) or other.was_issued_by(old arena)) {
-        are_apart(other, piece)
+        share_no_byte(other, piece)
       }
     }
   }

@@ -10,8 +10,11 @@ pub fn start_is_placed_or_refused_as_a_request_is(
 
   claim succeeds and result
 
-  expected = answer_to(edit twin, request)
-  growing = start(edit arena, request) catch refusal { return expected == :refused(refusal) }
+  expected = reply_to_request(edit twin, request)
+  growing = start_growing(edit arena, request) catch refusal {
+    return expected == :refused(refusal)
+  }
+
   expected == :placed(arena.offset_of(growing), arena.size_of(growing))
     and arena.used(request.end) == twin.used(request.end)
 }
@@ -27,17 +30,18 @@ pub fn resize_is_placed_or_refused_as_a_request_is(
 ) -> Bool {
   claim if succeeds { result }
 
-  growing = start(edit arena, request)
+  growing = start_growing(edit arena, request)
   attempt_all(edit arena, edit given, calls)
   arena.resize(growing, size) catch Refusal(refusal) {
     arena.cancel(growing)
-    return answer_to(edit arena, Request { ..request, size }) == :refused(refusal)
+    return reply_to_request(edit arena, Request { ..request, size }) == :refused(refusal)
   }
 
   answer = Reply.placed(arena.offset_of(growing), arena.size_of(growing))
   used = arena.used(request.end)
   arena.cancel(growing)
-  answer_to(edit arena, Request { ..request, size }) == answer and arena.used(request.end) == used
+  reply_to_request(edit arena, Request { ..request, size }) == answer
+    and arena.used(request.end) == used
 }
 
 pub fn growing_piece_stays_aligned_and_inside_the_block(
@@ -48,7 +52,7 @@ pub fn growing_piece_stays_aligned_and_inside_the_block(
 ) -> Bool {
   claim if succeeds { result }
 
-  growing = start(edit arena, request)
+  growing = start_growing(edit arena, request)
   attempt_all(edit arena, edit given, calls)
   offset = arena.offset_of(growing)
   offset % request.alignment == 0 and offset + arena.size_of(growing) <= arena.capacity()
@@ -63,7 +67,7 @@ pub fn cancel_gives_back_every_byte(
   claim if succeeds { result }
 
   used = arena.used(request.end)
-  growing = start(edit arena, request)
+  growing = start_growing(edit arena, request)
   attempt_all(edit arena, edit given, calls)
   arena.cancel(growing)
   arena.used(request.end) == used
@@ -79,7 +83,7 @@ pub fn closed_growing_piece_is_released_for_good(
 ) -> ProofOnly<Bool> {
   claim if succeeds { result }
 
-  growing = start(edit arena, request)
+  growing = start_growing(edit arena, request)
   attempt_all(edit arena, edit given, calls[0])
   match closer {
     :finish(_) => _ = arena.finish(growing)
@@ -93,7 +97,7 @@ pub fn closed_growing_piece_is_released_for_good(
   proof_only(not arena.is_growing(growing))
 }
 
-fn answer_to(edit arena: Arena, request: Request) -> Reply {
+fn reply_to_request(edit arena: Arena, request: Request) -> Reply {
   piece = allocate(edit arena, request) catch refusal { return :refused(refusal) }
   :placed(piece.offset, piece.size)
 }

@@ -77,7 +77,7 @@ pub fn rewind_makes_marks_stale_for_good(
   arena.rewind(outer)
   attempt_all(edit arena, edit given, calls[2])
 
-  refuses(edit arena, inner) and refuses(edit arena, outer)
+  refuses_rewind(edit arena, inner) and refuses_rewind(edit arena, outer)
 }
 
 pub fn rewind_gives_back_every_byte(
@@ -129,7 +129,7 @@ pub fn max_marks_is_the_limit(
   proof_only(open < max_marks)
 }
 
-fn refuses(edit arena: Arena, mark: Mark) -> Bool {
+fn refuses_rewind(edit arena: Arena, mark: Mark) -> Bool {
   arena.rewind(mark) catch _ { return true }
   false
 }

@@ -32,7 +32,7 @@ spec fn covers(arena: Arena, held: Held, at: Int) -> Bool {
 }
 
 // Whether these are the bytes of a piece, or it's released.
-spec fn holds(arena: Arena, held: Held, values: [u8]) -> Bool {
+spec fn holds_values(arena: Arena, held: Held, values: [u8]) -> Bool {
   if place_of(arena, held) is some(piece) {
     arena.contents()[piece.offset..piece.offset + piece.size] == values
   }
@@ -41,10 +41,10 @@ spec fn holds(arena: Arena, held: Held, values: [u8]) -> Bool {
 // Whether two pieces share no byte, or one of them is released.
 spec fn lie_apart(arena: Arena, a: Held, b: Held) -> Bool {
   if place_of(arena, a) is some(first) and place_of(arena, b) is some(second) {
-    are_apart(first, second)
+    share_no_byte(first, second)
   }
 }
 
-spec fn are_apart(a: Piece, b: Piece) -> Bool {
+spec fn share_no_byte(a: Piece, b: Piece) -> Bool {
   a.offset + a.size <= b.offset or b.offset + b.size <= a.offset
 }

@@ -34,7 +34,7 @@ pub fn reset_makes_every_mark_stale_for_good(
   arena.reset()
   attempt_all(edit arena, edit given, calls[1])
 
-  refuses(edit arena, mark)
+  refuses_rewind(edit arena, mark)
 }
 
 // Whatever came before a reset, each call after it gets the reply that it would get in a new arena,
@@ -68,6 +68,7 @@ pub fn race_after_a_reset_goes_as_in_a_new_arena(
     and reused.peak_of(end) == fresh.peak_of(end)
 }
 
+// Makes the same call in two arenas, which get the same reply and stay in step.
 fn reply_alike(
   edit a: Arena,
   edit from_a: Given,
@@ -83,6 +84,7 @@ fn reply_alike(
   reply_to(edit a, edit from_a, call) == reply_to(edit b, edit from_b, call)
 }
 
+// Whether two games are at the same point in the same race, and hold matching pieces and marks.
 spec fn are_in_step(a: Arena, from_a: Given, b: Arena, from_b: Given) -> Bool {
   a.differs_only_in_bytes_and_numbering(b)
     and from_a.pieces.size == from_b.pieces.size
