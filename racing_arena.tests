@@ -112,9 +112,9 @@ test "a rewind releases what came after its mark, and nothing else" {
 test "a released piece stays released when its bytes are handed out again" {
   end = each(End.all)
   var arena = Arena(100)
-  first_frame = arena.mark(end)
+  mark = arena.mark(end)
   released = arena.allocate(end, 10)
-  arena.rewind(first_frame)
+  arena.rewind(mark)
 
   _ = arena.mark(end)
   successor = arena.allocate(end, 10)
@@ -237,9 +237,9 @@ test "a closure that's lent two pieces and then fails leaves its writes in them"
 test "a released piece gives no access to the piece that took its place" {
   var arena = Arena(8)
   kept = arena.allocate(:track, 4)
-  frame = arena.mark(:scratch)
+  mark = arena.mark(:scratch)
   released = arena.allocate(:scratch, 4)
-  arena.rewind(frame)
+  arena.rewind(mark)
   _ = arena.allocate(:scratch, 4)
 
   expect arena.bytes(released) fails :released
@@ -261,12 +261,12 @@ test "an empty piece has no bytes to lend twice" {
 
 test "the peak is the most that was in use at one time, with its padding" {
   var arena = Arena(100)
-  frame = arena.mark(:scratch)
+  mark = arena.mark(:scratch)
   _ = arena.allocate(:track, 1)
   _ = arena.allocate(:scratch, 30, alignment: 32)
   expect arena.peak() == 37
 
-  arena.rewind(frame)
+  arena.rewind(mark)
   _ = arena.allocate(:track, 19)
   expect arena.peak() == 37
   expect arena.peak_of(:track) == 20 and arena.peak_of(:scratch) == 36
@@ -283,9 +283,9 @@ test "a call's time doesn't grow with the bytes or the marks involved" {
   var arena = Arena(1 << 24, max_marks: 200_000)
   for _ in 0..100_000 { _ = arena.mark(end) }
   for _ in 0..100_000 {
-    frame = arena.mark(end)
+    mark = arena.mark(end)
     piece = arena.allocate(end, 1 << 23, alignment: 1 << 20)
     expect arena.is_live(piece)
-    arena.rewind(frame)
+    arena.rewind(mark)
   }
 }

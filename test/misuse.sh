@@ -15,7 +15,7 @@ import racing_arena { Arena }
 
 fn main() {
   var arena = Arena(8)
-  var frame = arena.mark(:scratch), piece = arena.allocate(:scratch, 4)
+  var mark = arena.mark(:scratch), piece = arena.allocate(:scratch, 4)
   var growing = arena.start_growing(:track, 4)
 END
     printf '  %s\n' "$@"
@@ -36,15 +36,15 @@ refused() {
 }
 
 # The same game compiles when it keeps to the rules.
-check 'edit bytes = arena.bytes(piece)' 'bytes.fill(1)' 'arena.rewind(frame)' ||
+check 'edit bytes = arena.bytes(piece)' 'bytes.fill(1)' 'arena.rewind(mark)' ||
   { cat "$folder/report"; exit 1; }
 
-refused borrow-conflict 'edit bytes = arena.bytes(piece)' 'arena.rewind(frame)' 'bytes.fill(1)'
+refused borrow-conflict 'edit bytes = arena.bytes(piece)' 'arena.rewind(mark)' 'bytes.fill(1)'
 refused borrow-conflict 'edit bytes = arena.bytes(growing)' 'arena.cancel(growing)' 'bytes.fill(1)'
 refused borrow-conflict 'edit bytes = arena.bytes(piece)' 'arena.reset()' 'bytes.fill(1)'
-refused borrow-escapes '_ = arena.run_frame((edit inside) => inside.bytes(piece))'
-refused edit-overlap 'arena.edit_two(piece, piece, (edit _, edit _) => arena.rewind(frame))'
-refused use-after-move 'var twin = arena' 'twin.rewind(frame)' 'arena.rewind(frame)'
+refused borrow-escapes '_ = arena.run_frame((edit frame) => frame.bytes(piece))'
+refused edit-overlap 'arena.edit_two(piece, piece, (edit _, edit _) => arena.rewind(mark))'
+refused use-after-move 'var twin = arena' 'twin.rewind(mark)' 'arena.rewind(mark)'
 refused private-field 'arena.block.fill(1)'
 
 # An ordinary piece for an open growing one would outlive a cancel.
@@ -52,6 +52,6 @@ refused not-public '_ = arena.growth_of(growing)'
 refused not-public '_ = arena.place_of(:growing(growing))'
 
 for field in piece.end piece.offset piece.size piece.depth piece.serial \
-    frame.end frame.depth frame.serial growing.end growing.number; do
+    mark.end mark.depth mark.serial growing.end growing.number; do
   refused private-field "$field = $field"
 done

@@ -48,12 +48,12 @@ test "cancelling gives back the padding too, and the peaks remember it" {
 test "a closed growing piece stays released when a new one is open in its place" {
   end = each(End.all)
   var arena = Arena(64)
-  frame = arena.mark(end)
+  mark = arena.mark(end)
   closed = arena.start_growing(end, 0)
   match each(0..3) {
     0 => _ = arena.finish(closed)
     1 => arena.cancel(closed)
-    else => arena.rewind(frame)
+    else => arena.rewind(mark)
   }
 
   if each(false, true) { _ = arena.start_growing(end, 0) }
@@ -75,9 +75,9 @@ test "a cancelled piece and a rewound one are refused in the same words" {
   arena.cancel(growing)
   arena.cancel(growing) catch refusal { refusals.push("{refusal}") }
 
-  frame = arena.mark(:scratch)
+  mark = arena.mark(:scratch)
   piece = arena.allocate(:scratch, 4)
-  arena.rewind(frame)
+  arena.rewind(mark)
   _ = arena.bytes(piece) catch refusal { refusals.push("{refusal}") }
 
   expect refusals == ["the piece was already released", "the piece was already released"]
@@ -169,7 +169,7 @@ test "a growing scratch piece takes its bytes along when it moves" {
 test "a piece may move onto its own bytes, and a rewind releases it once it's finished" {
   digits: List<u8> = [0, 1, 2, 3, 4, 5, 6, 7, 8, 9]
   var arena = Arena(100)
-  frame = arena.mark(:scratch)
+  mark = arena.mark(:scratch)
   growing = arena.start_growing(:scratch, 10, alignment: 3)
   arena.bytes(growing).copy_from(digits)
   expect arena.offset_of(growing) == 90
@@ -184,7 +184,7 @@ test "a piece may move onto its own bytes, and a rewind releases it once it's fi
   expect arena.cancel(growing) fails :released
   expect arena.is_live(piece)
 
-  arena.rewind(frame)
+  arena.rewind(mark)
   expect not arena.is_live(piece) and arena.used(:scratch) == 0
 }
 
@@ -219,13 +219,13 @@ test "a rewound growing piece can't touch the one that took its place" {
   var arena = Arena(64)
   stale = arena.mark(:scratch)
   arena.rewind(stale)
-  frame = arena.mark(:scratch)
+  mark = arena.mark(:scratch)
   first = arena.start_growing(:scratch, 8)
   expect arena.offset_of(first) == 56
   expect arena.rewind(stale) fails StaleMark {}
   arena.bytes(first).fill(1)
 
-  arena.rewind(frame)
+  arena.rewind(mark)
   expect arena.used(:scratch) == 0
   second = arena.start_growing(:scratch, 8)
   arena.bytes(second).fill(5)
@@ -259,11 +259,11 @@ test "a growing piece's time doesn't depend on the bytes that it gains or loses"
   for _ in 0..100_000 { _ = arena.mark(end) }
   for _ in 0..100_000 {
     arena.cancel(arena.start_growing(end, 1 << 23))
-    frame = arena.mark(end)
+    mark = arena.mark(end)
     growing = arena.start_growing(end, 1 << 23)
     arena.resize(growing, kept)
     arena.resize(growing, 1 << 23)
     expect arena.finish(growing).size == 1 << 23
-    arena.rewind(frame)
+    arena.rewind(mark)
   }
 }

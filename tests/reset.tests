@@ -28,9 +28,9 @@ test "the peaks start again from 0" {
   expect arena.peak() == 0 and arena.peak_of(:track) == 0 and arena.peak_of(:scratch) == 0
 
   _ = arena.allocate(:track, 100)
-  frame = arena.mark(:scratch)
+  mark = arena.mark(:scratch)
   _ = arena.allocate(:scratch, 50)
-  arena.rewind(frame)
+  arena.rewind(mark)
   expect arena.peak() == 150 and arena.peak_of(:track) == 100 and arena.peak_of(:scratch) == 50
 }
 
@@ -93,7 +93,7 @@ test "the last race's pieces and marks are refused in the next one" {
   expect not arena.is_live(unmarked) and not arena.is_live(marked)
   first = arena.allocate(end, size)
   expect first.offset == unmarked.offset and not arena.is_live(unmarked)
-  frame = arena.mark(end)
+  mark = arena.mark(end)
   second = arena.allocate(end, size)
   expect second.offset == marked.offset
 
@@ -105,7 +105,7 @@ test "the last race's pieces and marks are refused in the next one" {
   expect arena.rewind(stale) fails StaleMark {}
   expect arena.is_live(first) and arena.is_live(second)
 
-  arena.rewind(frame)
+  arena.rewind(mark)
   expect arena.is_live(first) and not arena.is_live(unmarked)
 }
 
