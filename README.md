@@ -241,6 +241,6 @@ These hold for any sizes and alignments. The ones about several calls are in law
 - **What a game can't write.** It doesn't compile if it edits the fields of a piece, a growing piece or a mark, copies an arena, or keeps lent bytes past a rewind, a reset, a cancel or a frame's end (test/misuse.sh).
 - **Which calls block a release that forbids panics,** and that the weaker declaration works (test/no_panics.sh).
 - **The refusals' wording,** and the default of 64 for `max_marks`.
-- **That the tuning changed no answer,** and that growing pieces and resets change none for a game that uses neither. tests/same_answers.tests compares the calls with the arena as it was before all three, and mixes in another arena's pieces and marks.
+- **What an arena does with another's pieces and marks** (tests/two_arenas.tests).
 
 tests/model.tests also compares the calls with a plain model that shares no code with the arena. The figures for speed and memory were measured by hand, and nothing checks them.

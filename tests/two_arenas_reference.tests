@@ -1,5 +1,6 @@
-// The arena as it was before it was tuned, with one path through each call. same_answers.tests
-// compares the two. Change this first if an answer is meant to change.
+// What an arena answers when it's given another's piece or mark, for two_arenas.tests. It knows
+// them by their depth and serial, as the real arena does, but has just one path through each call.
+// It has no growing pieces, resets or frames. Change this first if an answer is meant to change.
 import racing_arena { End, PieceError, Refusal, StaleMark, TooManyMarks }
 
 pub data Piece { end: End, offset: Size, size: Size, depth: u32, serial: Size }

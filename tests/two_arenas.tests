@@ -1,19 +1,25 @@
-// Runs the tuned arena beside the plain one, and compares every answer. A run has two arenas of
-// each kind, which are given each other's pieces and marks as well as their own.
+// Gives two arenas each other's pieces and marks, as well as their own. The model can't say what
+// should happen then, since an arena may take another's piece or mark for its own. So each arena
+// runs beside a reference that numbers them as it does, and every answer is compared.
 import racing_arena { Arena, End, Mark, Piece, StaleMark, TooManyMarks }
 import random
-import ./plain
+import ./two_arenas_reference as reference
 
 type Call = allocate(End, Int, Int) | mark(End) | rewind(u8) | edit_two(u8, u8, u8)
 
 type Step { is_for_second: Bool, call: Call }
-type Twins { tuned: Arena, plain: plain.Arena }
+
+// One arena, and the reference that it has to agree with.
+type Twins { real: Arena, reference: reference.Arena }
 
 // Every piece and mark that was handed out, in both of its forms.
-type Handles { pieces: List<(Piece, plain.Piece)> = [], marks: List<(Mark, plain.Mark)> = [] }
+type Handles {
+  pieces: List<(Piece, reference.Piece)> = [],
+  marks: List<(Mark, reference.Mark)> = [],
+}
 
 fn Twins.new(capacity: Size, max_marks: u32) -> Twins {
-  Twins { tuned: Arena(capacity, max_marks), plain: plain.Arena(capacity, max_marks) }
+  Twins { real: Arena(capacity, max_marks), reference: reference.Arena(capacity, max_marks) }
 }
 
 // Counts back from the newest item, so that small picks are often still live.
@@ -26,56 +32,60 @@ fn paint(edit a: [u8], edit b: [u8], byte: u8) {
   b.fill(~byte)
 }
 
-fn Twins.allocate(edit self, end: End, size: Int, alignment: Int) -> (Piece, plain.Piece)? {
-  expected = @plain.allocate(end, size, alignment) catch expected_refusal {
-    _ = @tuned.allocate(end, size, alignment) catch refusal {
+fn Twins.allocate(edit self, end: End, size: Int, alignment: Int) -> (Piece, reference.Piece)? {
+  expected = @reference.allocate(end, size, alignment) catch expected_refusal {
+    _ = @real.allocate(end, size, alignment) catch refusal {
       expect refusal == expected_refusal
       return none
     }
 
-    panic("the tuned arena granted a request that the plain one refused")
+    panic("the arena granted a request that the reference refused")
   }
 
-  piece = @tuned.allocate(end, size, alignment)
+  piece = @real.allocate(end, size, alignment)
   expect (piece.end, piece.offset, piece.size) == (expected.end, expected.offset, expected.size)
   (piece, expected)
 }
 
-fn Twins.mark(edit self, end: End) -> (Mark, plain.Mark)? {
-  expected = @plain.mark(end) catch expected_refusal {
-    _ = @tuned.mark(end) catch TooManyMarks(refusal) {
+fn Twins.mark(edit self, end: End) -> (Mark, reference.Mark)? {
+  expected = @reference.mark(end) catch expected_refusal {
+    _ = @real.mark(end) catch TooManyMarks(refusal) {
       expect refusal == expected_refusal
       return none
     }
 
-    panic("the tuned arena made a mark that the plain one refused")
+    panic("the arena made a mark that the reference refused")
   }
 
-  mark = @tuned.mark(end)
+  mark = @real.mark(end)
   expect mark.end == expected.end
   (mark, expected)
 }
 
-fn Twins.rewind(edit self, mark: (Mark, plain.Mark)) {
-  @plain.rewind(mark.1) catch _ {
-    expect @tuned.rewind(mark.0) fails StaleMark {}
+fn Twins.rewind(edit self, mark: (Mark, reference.Mark)) {
+  @reference.rewind(mark.1) catch _ {
+    expect @real.rewind(mark.0) fails StaleMark {}
     return
   }
 
-  @tuned.rewind(mark.0)
+  @real.rewind(mark.0)
 }
 
-fn Twins.edit_two(edit self, a: (Piece, plain.Piece), b: (Piece, plain.Piece), byte: u8) {
-  @plain.edit_two(a.1, b.1, (edit x, edit y) => paint(edit x, edit y, byte)) catch expected_error {
-    @tuned.edit_two(a.0, b.0, (edit x, edit y) => paint(edit x, edit y, byte)) catch error {
+fn Twins.edit_two(edit self, a: (Piece, reference.Piece), b: (Piece, reference.Piece), byte: u8) {
+  @reference.edit_two(
+    a.1,
+    b.1,
+    (edit x, edit y) => paint(edit x, edit y, byte),
+  ) catch expected_error {
+    @real.edit_two(a.0, b.0, (edit x, edit y) => paint(edit x, edit y, byte)) catch error {
       expect error == expected_error
       return
     }
 
-    panic("the tuned arena lent pieces that the plain one refused")
+    panic("the arena lent pieces that the reference refused")
   }
 
-  @tuned.edit_two(a.0, b.0, (edit x, edit y) => paint(edit x, edit y, byte))
+  @real.edit_two(a.0, b.0, (edit x, edit y) => paint(edit x, edit y, byte))
 }
 
 fn Twins.call(edit self, call: Call, edit handles: Handles) {
@@ -94,17 +104,17 @@ fn Twins.call(edit self, call: Call, edit handles: Handles) {
 }
 
 fn Twins.compare(self, handles: Handles) {
-  expect @tuned.available() == @plain.available() and @tuned.peak() == @plain.peak()
+  expect @real.available() == @reference.available() and @real.peak() == @reference.peak()
   for end in End.all {
-    expect @tuned.used(end) == @plain.used(end) and @tuned.peak_of(end) == @plain.peak_of(end)
+    expect @real.used(end) == @reference.used(end) and @real.peak_of(end) == @reference.peak_of(end)
   }
 
   for (piece, expected) in handles.pieces {
-    expect @tuned.is_live(piece) == @plain.is_live(expected)
-    if @plain.is_live(expected) {
-      expect @tuned.bytes(piece) == @plain.bytes(expected)
+    expect @real.is_live(piece) == @reference.is_live(expected)
+    if @reference.is_live(expected) {
+      expect @real.bytes(piece) == @reference.bytes(expected)
     } else {
-      expect @tuned.bytes(piece) fails :released
+      expect @real.bytes(piece) fails :released
     }
   }
 }
@@ -119,7 +129,7 @@ fn run(capacities: [u8; 2], max_marks: u32, steps: [Step]) {
   }
 }
 
-test "the tuned arena gives the plain one's answers" (
+test "two arenas that share their pieces and marks answer as the reference does" (
   capacities: [u8; 2],
   max_marks: u8,
   steps: List<Step>,
@@ -129,7 +139,7 @@ test "the tuned arena gives the plain one's answers" (
 
 // The runs are many and short, since two arenas only mistake each other's pieces and marks while
 // they've made about as many marks.
-test "the tuned arena gives the plain one's answers in crowded blocks" {
+test "two crowded arenas that share their pieces and marks answer as the reference does" {
   var rng = random.new(each(1..=100)), steps = List<Step>()
   for _ in 0..80 {
     end = End.all[rng.below(2)]
@@ -147,7 +157,7 @@ test "the tuned arena gives the plain one's answers in crowded blocks" {
   run([u8(rng.below(256)), u8(rng.below(256))], u32(rng.below(8)), steps)
 }
 
-test "the tuned arena gives the plain one's answers at the limits of a request" {
+test "a request at the limits of its size and alignment gets the reference's answer" {
   most = Int.max_value()
   least = Int.min_value()
   var twins = Twins(32, 0)
