@@ -243,4 +243,4 @@ These hold for any sizes and alignments. The ones about several calls are in law
 - **The refusals' wording,** and the default of 64 for `max_marks`.
 - **What an arena does with another's pieces and marks** (tests/two_arenas.tests).
 
-tests/model.tests also compares the calls with a plain model that shares no code with the arena. The figures for speed and memory were measured by hand, and nothing checks them.
+tests/against_model.tests also compares the calls with a plain model that shares no code with the arena. The figures for speed and memory were measured by hand, and nothing checks them.
