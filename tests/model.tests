@@ -12,6 +12,9 @@ pub data Model {
   max_marks: u32,
   live: List<Entry> = [],
   bytes: Map<Int, List<u8>> = Map(),
+  peak: Int = 0,
+  track_peak: Int = 0,
+  scratch_peak: Int = 0,
 }
 
 // The bytes from an end of the block to the far side of its farthest piece.
@@ -40,7 +43,15 @@ pub fn Model.allocate(edit self, step: Int, end: End, size: Int, alignment: Int)
 
   offset = (if end is :track { offsets.min() } else { offsets.max() }) else fail :no_room
   @live.push(Entry { step, end, kind: :piece(offset, size) })
+  @raise_peaks()
   offset
+}
+
+// Usage only rises in `allocate`, since a start and a resize both go through it.
+fn Model.raise_peaks(edit self) {
+  @peak = max(@peak, @used(:track) + @used(:scratch))
+  @track_peak = max(@track_peak, @used(:track))
+  @scratch_peak = max(@scratch_peak, @used(:scratch))
 }
 
 pub fn Model.start(edit self, step: Int, end: End, size: Int, alignment: Int) -> Int fails Refusal {
@@ -55,7 +66,7 @@ pub fn Model.resize(edit self, step: Int, size: Int) fails Refusal {
   var again = copy self
   again.remove(step)
   _ = again.start(step, entry.end, size, entry.alignment else panic("the piece is growing"))
-  @live = again.live
+  self = again
 }
 
 pub fn Model.remove(edit self, step: Int) { @live.retain(entry => entry.step != step) }
@@ -63,6 +74,8 @@ pub fn Model.remove(edit self, step: Int) { @live.retain(entry => entry.step != 
 pub fn Model.rewind(edit self, end: End, marked_at: Int) {
   @live.retain(entry => entry.end != end or entry.step < marked_at)
 }
+
+pub fn Model.reset(edit self) { self = Model { capacity: @capacity, max_marks: @max_marks } }
 
 pub fn Model.entry(self, step: Int) -> Entry {
   @live.first_where(entry => entry.step == step) else panic("the piece is live")

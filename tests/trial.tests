@@ -61,9 +61,6 @@ type Trial {
   growing: List<(Int, GrowingPiece)> = [],
   marks: List<(Int, Mark)> = [],
   steps_taken: Size = 0,
-  peak: Int = 0,
-  track_peak: Int = 0,
-  scratch_peak: Int = 0,
 }
 
 // What a step writes. Neighboring bytes differ, so a slice that's off by one would show.
@@ -234,14 +231,10 @@ fn Trial.rewind(edit self, edit arena: Arena, back: u8) {
   }
 }
 
-// The model starts again as a new one. The trial keeps its pieces and marks, and goes on trying
-// them.
+// The trial keeps its pieces and marks, and goes on trying them.
 fn Trial.reset(edit self, edit arena: Arena) {
   arena.reset()
-  @model = Model { capacity: @model.capacity, max_marks: @model.max_marks }
-  @peak = 0
-  @track_peak = 0
-  @scratch_peak = 0
+  @model.reset()
 }
 
 // However a frame ends, the model forgets all that it took at scratch. But if its work reset the
@@ -279,17 +272,15 @@ fn Trial.run_frame(edit self, edit arena: Arena, step: Int, steps: [Step]) {
   expect ending == if gives_up { :gave_up } else if is_open { :returned(step) } else { :stale }
 }
 
-fn Trial.compare(edit self, arena: Arena) {
+fn Trial.compare(self, arena: Arena) {
   track = @model.used(:track)
   scratch = @model.used(:scratch)
   expect arena.used(:track) == track and arena.used(:scratch) == scratch
   expect arena.available() == @model.capacity - track - scratch
 
-  @peak = max(@peak, track + scratch)
-  @track_peak = max(@track_peak, track)
-  @scratch_peak = max(@scratch_peak, scratch)
-  expect arena.peak() == @peak
-  expect arena.peak_of(:track) == @track_peak and arena.peak_of(:scratch) == @scratch_peak
+  expect arena.peak() == @model.peak
+  expect arena.peak_of(:track) == @model.track_peak
+  expect arena.peak_of(:scratch) == @model.scratch_peak
 
   for (step, held) in @pieces {
     if held is :ordinary(piece) { expect arena.is_live(piece) == @model.is_live(step) }
