@@ -1,7 +1,7 @@
 // A plain model of one arena, which shares no code with it. It keeps a list of what each end has
 // handed out, and finds room by trying every offset. It has no block, so each piece's bytes are a
 // list of their own, which no write to another piece can reach.
-import racing_arena { End, PieceError, Refusal }
+import racing_arena { End, PieceError, Refusal, StaleMark, TooManyMarks }
 
 // Pieces and marks are numbered by the step that made them. Only a growing piece has an alignment.
 pub data Entry { step: Int, end: End, kind: Kind, alignment: Int? = none }
@@ -61,43 +61,68 @@ pub fn Model.start(edit self, step: Int, end: End, size: Int, alignment: Int) ->
 }
 
 // Starts the piece again at its new size, in a copy of the model that never had it.
-pub fn Model.resize(edit self, step: Int, size: Int) fails Refusal {
-  entry = @entry(step)
+pub fn Model.resize(edit self, made_at: Int, size: Int) fails PieceError | Refusal {
+  entry = @entry(made_at)
   var again = copy self
-  again.remove(step)
-  _ = again.start(step, entry.end, size, entry.alignment else panic("the piece is growing"))
+  again.cancel(made_at)
+  _ = again.start(made_at, entry.end, size, entry.alignment else panic("the piece is growing"))
   self = again
 }
 
-pub fn Model.remove(edit self, step: Int) { @live.retain(entry => entry.step != step) }
+// The finished piece is a new one, which has the growing piece's place and bytes.
+pub fn Model.finish(edit self, step: Int, made_at: Int) -> Entry fails PieceError {
+  finished = Entry { ..@entry(made_at), step, alignment: none }
+  @cancel(made_at)
+  @live.push(finished)
+  @bytes[step] = @bytes[made_at]
+  finished
+}
 
-pub fn Model.rewind(edit self, end: End, marked_at: Int) {
+pub fn Model.cancel(edit self, made_at: Int) fails PieceError {
+  if not @is_live(made_at) { fail :released }
+  @live.retain(entry => entry.step != made_at)
+}
+
+pub fn Model.write(edit self, made_at: Int, values: [u8]) fails PieceError {
+  if not @is_live(made_at) { fail :released }
+  @bytes[made_at] = copy values
+}
+
+pub fn Model.mark(edit self, step: Int, end: End) fails Refusal | TooManyMarks {
+  if @is_busy(end) { fail Refusal.busy }
+  if @open_marks(end) == @max_marks { fail TooManyMarks { max_marks: @max_marks } }
+  @live.push(Entry { step, end, kind: :mark })
+}
+
+pub fn Model.rewind(edit self, end: End, marked_at: Int) fails StaleMark {
+  if not @is_live(marked_at) { fail StaleMark {} }
   @live.retain(entry => entry.end != end or entry.step < marked_at)
 }
 
 pub fn Model.reset(edit self) { self = Model { capacity: @capacity, max_marks: @max_marks } }
 
-pub fn Model.entry(self, step: Int) -> Entry {
-  @live.first_where(entry => entry.step == step) else panic("the piece is live")
+pub fn Model.entry(self, step: Int) -> Entry fails PieceError {
+  @live.first_where(entry => entry.step == step) else fail :released
 }
 
 // A released piece has no bytes.
 pub fn Model.size_of(self, step: Int) -> Size {
-  if @is_live(step) and @entry(step).kind is :piece(_, size) { size } else { 0 }
+  entry = @entry(step) catch :released { return 0 }
+  if entry.kind is :piece(_, size) { size } else { 0 }
 }
 
-pub fn Model.is_busy(self, end: End) -> Bool {
+fn Model.is_busy(self, end: End) -> Bool {
   @live.any(entry => entry.end == end and entry.alignment is not none)
 }
 
 pub fn Model.is_live(self, step: Int) -> Bool { @live.any(entry => entry.step == step) }
 
-pub fn Model.open_marks(self, end: End) -> Int {
+fn Model.open_marks(self, end: End) -> Int {
   @live.count(entry => entry.end == end and entry.kind is :mark)
 }
 
-// Why two pieces can't be lent at once. An empty piece has no bytes to lend twice.
-pub fn Model.refusal_to_lend(self, a: Int, b: Int) -> PieceError? {
-  if not @is_live(a) or not @is_live(b) { return :released }
-  if a == b and not @bytes[a].is_empty() { :lent_twice } else { none }
+// Refuses two pieces that can't be lent at once. An empty piece has no bytes to lend twice.
+pub fn Model.lend_two(self, a: Int, b: Int) fails PieceError {
+  if not @is_live(a) or not @is_live(b) { fail :released }
+  if a == b and not @bytes[a].is_empty() { fail :lent_twice }
 }

@@ -1,8 +1,7 @@
 // Takes each step in an arena and in the model, and compares the two after every one.
-import racing_arena {
-  Arena, End, GrowingPiece, Mark, Piece, PieceError, Refusal, StaleMark, TooManyMarks,
-}
-import ./model { Entry, Model }
+import racing_arena { Arena, End, GrowingPiece, Mark, Piece, PieceError, StaleMark }
+import ./helpers { grant_or_refuse_alike, pick }
+import ./model { Model }
 
 pub type SmallSize = Int where 0 <= it <= 24
 pub type SmallAlignment = Int where 1 <= it <= 16
@@ -29,6 +28,7 @@ pub type Step =
 
 data GaveUp {}
 
+// How the closure that was given to `edit_two` or `run_frame` ended, as its caller sees it.
 type Ending = returned(Int) | gave_up | stale
 
 type Held = ordinary(Piece) | growing(GrowingPiece)
@@ -68,37 +68,23 @@ fn pattern(step: Int, size: Size) -> List<u8> {
   List.filled_by(size, at => u8.wrap(step * 37 + at))
 }
 
-fn pick<T: Copy>(items: [T], back: u8) -> T? {
-  if items.is_empty() { none } else { items[items.size - 1 - Int(back) % items.size] }
-}
-
 fn Trial.allocate(edit self, edit arena: Arena, step: Int, end: End, size: Int, alignment: Int) {
-  offset = @model.allocate(step, end, size, alignment) catch expected {
-    _ = arena.allocate(end, size, alignment) catch refusal {
-      expect refusal == expected
-      return
-    }
+  (offset, piece) = grant_or_refuse_alike(
+    () => @model.allocate(step, end, size, alignment),
+    () => arena.allocate(end, size, alignment),
+  ) else return
 
-    panic("the arena granted a request that the model refused")
-  }
-
-  piece = arena.allocate(end, size, alignment)
   expect piece.end == end and piece.offset == offset and piece.size == size
   @pieces.push((step, :ordinary(piece)))
   @write(edit arena, step, 0)
 }
 
 fn Trial.start(edit self, edit arena: Arena, step: Int, end: End, size: Int, alignment: Int) {
-  _ = @model.start(step, end, size, alignment) catch expected {
-    _ = arena.start_growing(end, size, alignment) catch refusal {
-      expect refusal == expected
-      return
-    }
+  (_, growing) = grant_or_refuse_alike(
+    () => @model.start(step, end, size, alignment),
+    () => arena.start_growing(end, size, alignment),
+  ) else return
 
-    panic("the arena granted a start that the model refused")
-  }
-
-  growing = arena.start_growing(end, size, alignment)
   expect growing.end == end
   @growing.push((step, growing))
   @pieces.push((step, :growing(growing)))
@@ -107,128 +93,87 @@ fn Trial.start(edit self, edit arena: Arena, step: Int, end: End, size: Int, ali
 
 fn Trial.resize(edit self, edit arena: Arena, step: Int, back: u8, size: Int) {
   (made_at, growing) = pick(@growing, back) else return
-  if not @model.is_live(made_at) {
-    expect arena.resize(growing, size) fails :released
-    return
-  }
-
-  @model.resize(made_at, size) catch expected {
-    arena.resize(growing, size) catch Refusal(refusal) {
-      expect refusal == expected
-      return
-    }
-
-    panic("the arena granted a resize that the model refused")
-  }
+  _ = grant_or_refuse_alike(() => @model.resize(made_at, size), () => arena.resize(growing, size))
+    else return
 
   // Only the added bytes are written, so `compare` checks those that were kept.
-  arena.resize(growing, size)
   kept = copy @model.bytes[made_at].first_items(size)
   added = pattern(step, size - kept.size)
   arena.bytes(growing)[kept.size..].copy_from(added)
-  @model.bytes[made_at] = kept + added
+  @model.write(made_at, kept + added)
 }
 
 fn Trial.finish(edit self, edit arena: Arena, step: Int, back: u8) {
   (made_at, growing) = pick(@growing, back) else return
-  if not @model.is_live(made_at) {
-    expect arena.finish(growing) fails :released
-    return
-  }
+  (entry, piece) = grant_or_refuse_alike(
+    () => @model.finish(step, made_at),
+    () => arena.finish(growing),
+  ) else return
 
-  entry = @model.entry(made_at)
-  piece = arena.finish(growing)
   expect piece.end == entry.end and entry.kind == :piece(piece.offset, piece.size)
   @pieces.push((step, :ordinary(piece)))
-  @model.remove(made_at)
-  @model.live.push(Entry { step, end: entry.end, kind: entry.kind })
-  @model.bytes[step] = @model.bytes[made_at]
 }
 
 fn Trial.cancel(edit self, edit arena: Arena, back: u8) {
   (made_at, growing) = pick(@growing, back) else return
-  if @model.is_live(made_at) {
-    arena.cancel(growing)
-    @model.remove(made_at)
-  } else {
-    expect arena.cancel(growing) fails :released
-  }
+  _ = grant_or_refuse_alike(() => @model.cancel(made_at), () => arena.cancel(growing))
 }
 
 fn Trial.write(edit self, edit arena: Arena, step: Int, back: u8) {
   (made_at, piece) = pick(@pieces, back) else return
   values = pattern(step, @model.size_of(made_at))
-  bytes_of(edit arena, piece).copy_from(values) catch refusal {
-    expect refusal == :released and not @model.is_live(made_at)
-    return
-  }
-
-  expect @model.is_live(made_at)
-  @model.bytes[made_at] = values
+  _ = grant_or_refuse_alike(
+    () => @model.write(made_at, values),
+    () => bytes_of(edit arena, piece).copy_from(values),
+  )
 }
 
 fn Trial.edit_two(edit self, edit arena: Arena, step: Int, a_back: u8, b_back: u8, gives_up: Bool) {
   (a_made_at, a) = pick(@pieces, a_back) else return
   (b_made_at, b) = pick(@pieces, b_back) else return
-  if @model.refusal_to_lend(a_made_at, b_made_at) is some(expected) {
-    lend_two(
-      edit arena,
-      a,
-      b,
-      (edit _, edit _) => panic("the model refused to lend these"),
-    ) catch refusal {
-      expect refusal == expected
-    }
-
-    return
-  }
-
   for_a = pattern(step, @model.size_of(a_made_at))
   for_b = pattern(step + 3, @model.size_of(b_made_at))
-  answer = lend_two(edit arena, a, b, (edit first, edit second) => {
-    expect first == @model.bytes[a_made_at] and second == @model.bytes[b_made_at]
-    first.copy_from(for_a)
-    second.copy_from(for_b)
-    if gives_up { fail GaveUp {} }
-    some(step)
-  }) catch GaveUp(_) {
-    none
-  }
 
-  expect answer == if gives_up { none } else { some(step) }
-  @model.bytes[a_made_at] = for_a
-  @model.bytes[b_made_at] = for_b
+  var has_run = false
+  answers = grant_or_refuse_alike(
+    () => @model.lend_two(a_made_at, b_made_at),
+    () => {
+      lend_two(edit arena, a, b, (edit first, edit second) => {
+        has_run = true
+        expect first == @model.bytes[a_made_at] and second == @model.bytes[b_made_at]
+        first.copy_from(for_a)
+        second.copy_from(for_b)
+        if gives_up { fail GaveUp {} }
+        Ending.returned(step)
+      }) catch GaveUp(_) {
+        Ending.gave_up
+      }
+    },
+  )
+
+  expect has_run == (answers is not none)
+  (_, ending) = answers else return
+  expect ending == if gives_up { :gave_up } else { :returned(step) }
+  @model.write(a_made_at, for_a)
+  @model.write(b_made_at, for_b)
 }
 
 fn Trial.mark(edit self, edit arena: Arena, step: Int, end: End) {
-  if @model.is_busy(end) {
-    expect arena.mark(end) fails :busy
-  } else if @model.open_marks(end) == @model.max_marks {
-    _ = arena.mark(end) catch TooManyMarks(refusal) {
-      expect refusal == TooManyMarks { max_marks: @model.max_marks }
-      return
-    }
-
-    panic("the arena made a mark that the model refused")
-  } else {
-    @marks.push((step, arena.mark(end)))
-    @model.live.push(Entry { step, end, kind: :mark })
-  }
+  (_, mark) = grant_or_refuse_alike(() => @model.mark(step, end), () => arena.mark(end)) else return
+  @marks.push((step, mark))
 }
 
 fn Trial.rewind(edit self, edit arena: Arena, back: u8) {
   (marked_at, mark) = pick(@marks, back) else return
-  if @model.is_live(marked_at) {
-    arena.rewind(mark)
-    @model.rewind(mark.end, marked_at)
-  } else {
-    arena.rewind(mark) catch StaleMark(refusal) {
-      expect "{refusal}" == "the mark is no longer open"
-      return
-    }
-
-    panic("the arena made a rewind that the model refused")
-  }
+  _ = grant_or_refuse_alike(
+    () => @model.rewind(mark.end, marked_at),
+    () => {
+      arena.rewind(mark) catch refusal {
+        expect "{refusal}" == "the mark is no longer open"
+        fail refusal
+      }
+    },
+  )
 }
 
 // The trial keeps its pieces and marks, and goes on trying them.
@@ -240,20 +185,15 @@ fn Trial.reset(edit self, edit arena: Arena) {
 // However a frame ends, the model forgets all that it took at scratch. But if its work reset the
 // arena or rewound past its start, there's nothing to go back to.
 fn Trial.run_frame(edit self, edit arena: Arena, step: Int, steps: [Step]) {
-  if @model.is_busy(:scratch) {
-    expect arena.run_frame((edit _) => panic("the model refused this frame")) fails :busy
-    return
-  }
-
-  if @model.open_marks(:scratch) == @model.max_marks {
-    expect arena.run_frame((edit _) => panic("the model refused this frame")) fails TooManyMarks {
-      ..,
-    }
+  @model.mark(step, :scratch) catch refusal {
+    _ = grant_or_refuse_alike(
+      () => fail refusal,
+      () => arena.run_frame((edit _) => panic("the model refused this frame")),
+    )
 
     return
   }
 
-  @model.live.push(Entry { step, end: :scratch, kind: :mark })
   var gives_up = false
   ending = arena.run_frame((edit frame) => {
     gives_up = @take_steps(edit frame, steps)

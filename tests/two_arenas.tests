@@ -1,8 +1,9 @@
 // Gives two arenas each other's pieces and marks, as well as their own. The model can't say what
 // should happen then, since an arena may take another's piece or mark for its own. So each arena
 // runs beside a reference that numbers them as it does, and every answer is compared.
-import racing_arena { Arena, End, Mark, Piece, StaleMark, TooManyMarks }
+import racing_arena { Arena, End, Mark, Piece }
 import random
+import ./helpers { grant_or_refuse_alike, pick }
 import ./two_arenas_reference as reference
 
 type Call = allocate(End, Int, Int) | mark(End) | rewind(u8) | edit_two(u8, u8, u8)
@@ -22,70 +23,36 @@ fn Twins.new(capacity: Size, max_marks: u32) -> Twins {
   Twins { real: Arena(capacity, max_marks), reference: reference.Arena(capacity, max_marks) }
 }
 
-// Counts back from the newest item, so that small picks are often still live.
-fn pick<T: Copy>(items: [T], back: u8) -> T? {
-  if items.is_empty() { none } else { items[items.size - 1 - Int(back) % items.size] }
-}
-
 fn paint(edit a: [u8], edit b: [u8], byte: u8) {
   a.fill(byte)
   b.fill(~byte)
 }
 
 fn Twins.allocate(edit self, end: End, size: Int, alignment: Int) -> (Piece, reference.Piece)? {
-  expected = @reference.allocate(end, size, alignment) catch expected_refusal {
-    _ = @real.allocate(end, size, alignment) catch refusal {
-      expect refusal == expected_refusal
-      return none
-    }
+  (expected, piece) = try grant_or_refuse_alike(
+    () => @reference.allocate(end, size, alignment),
+    () => @real.allocate(end, size, alignment),
+  )
 
-    panic("the arena granted a request that the reference refused")
-  }
-
-  piece = @real.allocate(end, size, alignment)
   expect (piece.end, piece.offset, piece.size) == (expected.end, expected.offset, expected.size)
   (piece, expected)
 }
 
 fn Twins.mark(edit self, end: End) -> (Mark, reference.Mark)? {
-  expected = @reference.mark(end) catch expected_refusal {
-    _ = @real.mark(end) catch TooManyMarks(refusal) {
-      expect refusal == expected_refusal
-      return none
-    }
-
-    panic("the arena made a mark that the reference refused")
-  }
-
-  mark = @real.mark(end)
+  (expected, mark) = try grant_or_refuse_alike(() => @reference.mark(end), () => @real.mark(end))
   expect mark.end == expected.end
   (mark, expected)
 }
 
 fn Twins.rewind(edit self, mark: (Mark, reference.Mark)) {
-  @reference.rewind(mark.1) catch _ {
-    expect @real.rewind(mark.0) fails StaleMark {}
-    return
-  }
-
-  @real.rewind(mark.0)
+  _ = grant_or_refuse_alike(() => @reference.rewind(mark.1), () => @real.rewind(mark.0))
 }
 
 fn Twins.edit_two(edit self, a: (Piece, reference.Piece), b: (Piece, reference.Piece), byte: u8) {
-  @reference.edit_two(
-    a.1,
-    b.1,
-    (edit x, edit y) => paint(edit x, edit y, byte),
-  ) catch expected_error {
-    @real.edit_two(a.0, b.0, (edit x, edit y) => paint(edit x, edit y, byte)) catch error {
-      expect error == expected_error
-      return
-    }
-
-    panic("the arena lent pieces that the reference refused")
-  }
-
-  @real.edit_two(a.0, b.0, (edit x, edit y) => paint(edit x, edit y, byte))
+  _ = grant_or_refuse_alike(
+    () => @reference.edit_two(a.1, b.1, (edit x, edit y) => paint(edit x, edit y, byte)),
+    () => @real.edit_two(a.0, b.0, (edit x, edit y) => paint(edit x, edit y, byte)),
+  )
 }
 
 fn Twins.call(edit self, call: Call, edit handles: Handles) {
