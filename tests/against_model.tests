@@ -1,7 +1,8 @@
-// Compares the arena with the model, through generated and random steps.
+// Compares the arena with the model, through generated steps and through random ones that are
+// weighted toward one topic.
 import racing_arena { End }
-import random
-import ./trial { Step, expect_agreement }
+import random { Rng }
+import ./trial { SmallSize, Step, expect_agreement }
 
 type FewMarks = u32 where it <= 6
 
@@ -11,89 +12,145 @@ test "the arena agrees with a plain model" (capacity: u8, max_marks: FewMarks, s
 
 // Generated lists are short, so they seldom fill the block and empty it many times over.
 test "the arena agrees with the model through a long run" {
-  var rng = random.new(each(1..=5)), steps = List<Step>()
-  for _ in 0..400 {
-    end = End.all[rng.below(2)]
-    steps.push(match rng.below(4) {
-      0 => :mark(end)
-      1 => :rewind(u8(rng.below(6)))
-      else => :allocate(end, rng.below(25), 1 + rng.below(16))
-    })
-
-    back = u8(rng.below(4))
-    if rng.below(4) == 0 { steps.push(:write(back)) }
-    if rng.below(2) == 0 {
-      steps.push(:edit_two(back, u8(rng.below(4)), rng.below(4) == 0))
-    }
+  var rng = random.new(each(1..=5))
+  mix = Mix {
+    weights: [(:allocate, 2), (:mark, 1), (:rewind, 1), (:write, 1), (:edit_two, 2)],
+    reach: 6,
   }
 
-  expect_agreement(251, 4, [:mark(:track), :mark(:scratch)] + steps)
+  expect_agreement(251, 4, [:mark(:track), :mark(:scratch)] + mix.draw_steps(edit rng, 700))
 }
 
 // The runs are many and short, since a block soon fills with pieces that no open mark can release.
 test "the arena agrees with the model while both ends grow in a crowded block" {
-  var rng = random.new(each(1..=40)), steps: List<Step> = [:mark(:track), :mark(:scratch)]
-  for _ in 0..120 {
-    end = End.all[rng.below(2)]
-    back = u8(rng.below(3))
-    steps.push(match rng.below(16) {
-      0 => :mark(end)
-      1 => :rewind(back)
-      2 => :allocate(end, rng.below(10), 1 + rng.below(16))
-      3 => :write(back)
-      4 | 5 => :edit_two(back, u8(rng.below(4)), rng.below(4) == 0)
-      6 => :finish(back)
-      7 => :cancel(back)
-      8..=10 => :start(end, rng.below(10), 1 + rng.below(16))
-      else => :resize_to_anything(back, rng.below(50) - 1)
-    })
+  var rng = random.new(each(1..=120))
+  mix = Mix {
+    weights: [
+      (:allocate, 1),
+      (:mark, 1),
+      (:rewind, 1),
+      (:write, 1),
+      (:edit_two, 2),
+      (:start, 3),
+      (:resize, 5),
+      (:finish, 1),
+      (:cancel, 1),
+    ],
+    largest_request: 9,
+    largest_resize: 48,
   }
 
-  expect_agreement(40 + rng.below(100), 4, steps)
+  steps = mix.draw_steps(edit rng, 120)
+  expect_agreement(40 + rng.below(100), 4, [:mark(:track), :mark(:scratch)] + steps)
 }
 
 // Each race repeats the same steps, so its pieces and marks lie just where the last one's did. The
 // steps count far enough back to pick those too.
 test "the arena agrees with the model through several races" {
   var rng = random.new(each(1..=40))
-  race = List.filled_by(30, _ => {
-    end = End.all[rng.below(2)]
-    back = u8(rng.below(8))
-    match rng.below(12) {
-      0 | 1 => Step.mark(end)
-      2 => Step.rewind(back)
-      3 => Step.write(back)
-      4 => Step.edit_two(back, u8(rng.below(8)), false)
-      5 => Step.start(end, rng.below(10), 1 + rng.below(16))
-      6 => Step.resize(back, rng.below(25))
-      7 => Step.finish(back)
-      8 => Step.cancel(back)
-      else => Step.allocate(end, rng.below(10), 1 + rng.below(16))
-    }
-  })
+  mix = Mix {
+    weights: [
+      (:allocate, 3),
+      (:mark, 2),
+      (:rewind, 1),
+      (:write, 1),
+      (:edit_two, 1),
+      (:start, 1),
+      (:resize, 1),
+      (:finish, 1),
+      (:cancel, 1),
+    ],
+    reach: 8,
+    lending_reach: 8,
+    largest_request: 9,
+  }
 
-  expect_agreement(40 + rng.below(100), u32(rng.below(4)), race + [:reset] + race + [:reset] + race)
+  race = mix.draw_steps(edit rng, 30)
+  steps = race + [:reset] + race + [:reset] + race
+  expect_agreement(40 + rng.below(100), u32(rng.below(4)), steps)
 }
 
 // The frames nest, and now and then one resets the arena or rewinds past its own start.
 test "the arena agrees with the model through frames that work and frames that fail" {
   var rng = random.new(each(1..=40))
-  steps = List.filled_by(120, _ => {
-    end = if rng.below(4) == 0 { End.track } else { End.scratch }
-    back = u8(rng.below(3))
-    match rng.below(32) {
-      0..=6 => Step.begin_frame
-      7..=12 => Step.end_frame(rng.below(2) == 0)
-      13..=15 => Step.mark(end)
-      16 | 17 => Step.rewind(back)
-      18 | 19 => Step.start(end, rng.below(10), 1 + rng.below(16))
-      20 => Step.resize(back, rng.below(25))
-      21 | 22 => Step.finish(back)
-      23 | 24 => Step.cancel(back)
-      25 => Step.reset
-      else => Step.allocate(end, rng.below(25), 1 + rng.below(16))
-    }
-  })
+  mix = Mix {
+    weights: [
+      (:begin_frame, 7),
+      (:end_frame, 6),
+      (:allocate, 6),
+      (:mark, 3),
+      (:rewind, 2),
+      (:start, 2),
+      (:resize, 1),
+      (:finish, 2),
+      (:cancel, 2),
+      (:reset, 1),
+    ],
+    track_percent: 25,
+  }
 
+  steps = mix.draw_steps(edit rng, 120)
   expect_agreement(40 + rng.below(100), u32(1 + rng.below(5)), steps)
+}
+
+type StepKind =
+  | allocate
+  | mark
+  | rewind
+  | write
+  | edit_two
+  | start
+  | resize
+  | finish
+  | cancel
+  | reset
+  | begin_frame
+  | end_frame
+
+// How random steps are drawn.
+type Mix {
+  // Each kind of step comes up in proportion to its weight.
+  weights: List<(StepKind, Size)>,
+  track_percent: Int = 50,
+
+  // A step picks among this many of the newest marks or growing pieces, or of the pieces to lend.
+  reach: u8 = 3,
+  lending_reach: u8 = 4,
+
+  largest_request: SmallSize = 24,
+  largest_resize: Size = 24,
+}
+
+const largest_start = 9
+const largest_alignment = 16
+const failing_edit_percent = 25
+const failing_frame_percent = 50
+
+fn Mix.draw_steps(self, edit rng: Rng, count: Size) -> List<Step> {
+  kinds = @weights.flat_map(((kind, weight)) => List.filled(weight, kind))
+  List.filled_by(count, _ => @draw_step(edit rng, kinds[rng.below(kinds.size)]))
+}
+
+fn Mix.draw_step(self, edit rng: Rng, kind: StepKind) -> Step {
+  end: End = if rng.below(100) < @track_percent { :track } else { :scratch }
+  alignment = 1 + rng.below(largest_alignment)
+  back = u8(rng.below(@reach))
+  lent = u8(rng.below(@lending_reach))
+  match kind {
+    :allocate => :allocate(end, rng.below(@largest_request + 1), alignment)
+    :mark => :mark(end)
+    :rewind => :rewind(back)
+    :write => :write(lent)
+    :edit_two => {
+      :edit_two(lent, u8(rng.below(@lending_reach)), rng.below(100) < failing_edit_percent)
+    }
+    :start => :start(end, rng.below(largest_start + 1), alignment)
+    // The sizes start from -1, so that some are refused as negative.
+    :resize => :resize_to_anything(back, rng.below(@largest_resize + 2) - 1)
+    :finish => :finish(back)
+    :cancel => :cancel(back)
+    :reset => :reset
+    :begin_frame => :begin_frame
+    :end_frame => :end_frame(rng.below(100) < failing_frame_percent)
+  }
 }

@@ -4,7 +4,7 @@ import ./helpers { grant_or_refuse_alike, pick }
 import ./model { Model }
 
 pub type SmallSize = Int where 0 <= it <= 24
-pub type SmallAlignment = Int where 1 <= it <= 16
+type SmallAlignment = Int where 1 <= it <= 16
 
 // A step picks among all the marks or pieces so far, counting back from the newest, so many are
 // stale or released. A frame's work is the steps up to its `end_frame`. Each Bool says whether the
