@@ -234,7 +234,7 @@ These hold for any sizes and alignments. The ones about several calls are in law
 - Nothing is proved about getting the memory. `Arena(…)` is never refused: it stops the program if the capacity is negative, or the system won't reserve that much. A large block's pages are only supplied as they're first written, so the system can still run out during a race. See [Getting the memory while loading](#getting-the-memory-while-loading).
 
 ## What's only tested
-- **Time.** `allocate`, `mark`, `rewind` and `reset` have no loops. A test runs the first three on large pieces with 100,000 marks open, another resets a large block 100,000 times, and test/deep_rewind.sh times one rewind and one reset past 2,000,000 marks. Two more scripts run the demo's and the benchmark's whole races. A test starts, resizes, finishes and cancels large growing pieces in the same way, and test/long_list.sh times the long list.
+- **Time.** `allocate`, `mark`, `rewind` and `reset` have no loops. A test runs the first three on large pieces with 100,000 marks open, another resets a large block 100,000 times, and test/deep_rewind.sh times one rewind and one reset past 2,000,000 marks. test/demo_race.sh and test/bench_race.sh run the demo's and the benchmark's whole races. A test starts, resizes, finishes and cancels large growing pieces in the same way, and test/long_list.sh times the long list.
 - **This page's examples,** which test/readme.sh runs. test/no_bare_marks.sh checks that they, the demo and the benchmark's race leave their marks to `run_frame`.
 - **That filling the block has the system supply it,** which test/supplied.sh measures in an optimized build.
 - **Sizing a block by its peak,** as described above (tests/sizing.tests).

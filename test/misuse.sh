@@ -1,11 +1,7 @@
 #!/bin/sh
 # The proofs take it that a game gets its pieces from `allocate`, and only touches bytes while
 # they're lent. This checks that a game which goes around that doesn't compile.
-set -e
-
-mkdir -p tmp
-folder=$(mktemp -d tmp/misuse_XXXXXX)
-trap 'rm -r "$folder"' EXIT
+. test/helpers.sh
 
 # Checks a game that ends with the given lines.
 check() {
@@ -20,9 +16,9 @@ fn main() {
 END
     printf '  %s\n' "$@"
     echo '}'
-  } > "$folder/game.stet"
+  } > "$games/game.stet"
 
-  stet check "$folder/game.stet" > "$folder/report" 2>&1
+  stet check "$games/game.stet" > "$folder/report" 2>&1
 }
 
 refused() {

@@ -1,14 +1,10 @@
 #!/bin/sh
 # Runs the demo's whole race: 100,000 frames with 360 requests in each. It needs well under a
 # second, so the time limit only catches work that's no longer constant.
-set -e
+. test/helpers.sh
 
-folder=$(mktemp -d)
-trap 'rm -r "$folder"' EXIT
-stet build demo/main.stet -o "$folder/race"
-timeout 10 "$folder/race" > "$folder/report"
-
-diff - "$folder/report" <<'END'
+build demo/main.stet
+expect_output timeout 10 "$program" <<'END'
 Gale wins after 6 laps and 100000 frames
 Scratch pieces: 35967822 granted, 32178 refused
 Peak: 131071 of 131072 bytes
