@@ -19,3 +19,19 @@ expect_output() {
   "$@" < /dev/null > "$folder/output"
   diff - "$folder/output"
 }
+
+# Prints the section of README.md that has the given title.
+readme_section() {
+  awk -v heading="## $1" '/^## / { is_wanted = ($0 == heading) } is_wanted' README.md
+}
+
+# Saves the examples in the Markdown on standard input, as $games/example_1.stet and so on.
+save_examples() {
+  awk -v games="$games" '
+    /^```stet$/ { file = games "/example_" ++count ".stet"; next }
+    /^```$/ { file = "" }
+    file { sub("games/racing_arena", "racing_arena"); print > file }
+  '
+
+  [ -s "$games/example_1.stet" ] || { echo "An example is missing from README.md"; exit 1; }
+}

@@ -1,13 +1,9 @@
 #!/bin/sh
 # Checks what README.md says about releasing a game that forbids panics. The game is a project of
 # its own, since the weaker declaration treats a package differently from the game's own modules.
-set -e
+. test/helpers.sh
 
-folder=$(mktemp -d)
-trap 'rm -rf "$folder"' EXIT
-
-awk '/^## / { is_wanted = ($0 == "## If your game forbids panics") } is_wanted' \
-  README.md > "$folder/advice"
+readme_section "If your game forbids panics" > "$folder/advice"
 
 # The game adds a copy, since other scripts are making and removing files in this folder.
 mkdir "$folder/racing_arena"
@@ -66,5 +62,4 @@ fn main() {
 }
 END
 
-out/main > ../report
-echo "available 64" | diff - ../report
+echo "available 64" | expect_output out/main
